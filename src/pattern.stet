@@ -1,0 +1,120 @@
+// Which outputs depend on which inputs.
+import ./problem { Problem }
+
+// Says that an output may depend on an input. In a matrix, they're the row and the column.
+pub data Entry { output: Int, input: Int }
+
+Entry is Ordered
+
+pub fn Entry.flipped(self) -> Entry { Entry { output: @input, input: @output } }
+
+// The entries are sorted by output and then by input, and none is repeated.
+pub type Pattern {
+  pub readonly output_count: Size,
+  pub readonly input_count: Size,
+  pub readonly entries: List<Entry>,
+}
+  claim every entry in @entries {
+    0 <= entry.output < @output_count and 0 <= entry.input < @input_count
+  }
+  claim every later in 0..@entries.size {
+    every earlier in 0..later { @entries[earlier] < @entries[later] }
+  }
+
+// Makes a pattern from entries that are in any order, and may be repeated.
+pub fn Pattern.new(output_count: Size, input_count: Size, take entries: List<Entry>) -> Pattern
+    fails Problem {
+  claim fails == any entry in old entries {
+    not (0 <= entry.output < output_count and 0 <= entry.input < input_count)
+  }
+
+  claim if succeeds {
+    result.output_count == output_count and result.input_count == input_count
+  }
+
+  claim if succeeds {
+    every entry: Entry { result.entries.has(entry) == (old entries).has(entry) }
+  }
+
+  for entry in entries {
+    if not (0 <= entry.output < output_count and 0 <= entry.input < input_count) {
+      fail Problem.entry_out_of_range(entry.output, entry.input)
+    }
+  }
+
+  entries.sort()
+  entries.dedup()
+  Pattern { output_count, input_count, entries }
+}
+
+// Makes a pattern from a list for each output, of the inputs that it depends on.
+pub fn Pattern.of_rows(input_count: Size, rows: [List<Int>]) -> Pattern fails Problem {
+  var entries = List<Entry>()
+  for output, row in rows {
+    for input in row { entries.push(Entry { output, input }) }
+  }
+
+  Pattern.new(rows.size, input_count, entries)
+}
+
+// Makes a square pattern in which output i depends on the inputs from i - below to i + above.
+pub fn Pattern.banded(size: Size, below: Size, above: Size) -> Pattern {
+  var entries = List<Entry>()
+  for output in 0..size {
+    for input in max(output - below, 0)..min(output + above + 1, size) {
+      entries.push(Entry { output, input })
+    }
+  }
+
+  Pattern.new(size, size, entries) catch _ { panic("a band stays inside its square") }
+}
+
+// Returns where an entry is in `entries`, or none if the pattern doesn't have it.
+pub fn Pattern.find(self, output: Int, input: Int) -> Size? {
+  wanted = Entry { output, input }
+  at = @entries.partition_point(entry => entry < wanted)
+  if @entries.get(at) == wanted { at } else { none }
+}
+
+pub fn Pattern.has(self, output: Int, input: Int) -> Bool { @find(output, input) is not none }
+
+// Output i's entries are `entries[starts[i]..starts[i + 1]]`, as in compressed sparse row form.
+pub fn Pattern.row_starts(self) -> List<Int> {
+  var starts = List.filled(@output_count + 1, 0)
+  for entry in @entries { starts[entry.output + 1] += 1 }
+  for output in 0..@output_count { starts[output + 1] += starts[output] }
+  starts
+}
+
+// Returns the entries that are in either pattern.
+pub fn Pattern.union(self, other: Pattern) -> Pattern fails Problem {
+  claim fails == (@output_count != other.output_count or @input_count != other.input_count)
+  claim if succeeds {
+    every entry: Entry {
+      result.entries.has(entry) == (@entries.has(entry) or other.entries.has(entry))
+    }
+  }
+
+  if @output_count != other.output_count or @input_count != other.input_count {
+    fail Problem.shapes_differ
+  }
+
+  Pattern.new(@output_count, @input_count, @entries + other.entries)
+}
+
+// Returns the pattern with each entry's mirror image added.
+pub fn Pattern.symmetric(self) -> Pattern fails Problem {
+  claim fails == (@output_count != @input_count)
+  claim if succeeds {
+    result.output_count == @output_count and result.input_count == @input_count
+  }
+
+  claim if succeeds {
+    every entry: Entry {
+      result.entries.has(entry) == (@entries.has(entry) or @entries.has(entry.flipped()))
+    }
+  }
+
+  if @output_count != @input_count { fail Problem.not_square }
+  Pattern.new(@output_count, @input_count, @entries + @entries.map(entry => entry.flipped()))
+}
