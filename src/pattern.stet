@@ -86,6 +86,16 @@ pub fn Pattern.row_starts(self) -> List<Int> {
   starts
 }
 
+// Lists, for each input, the outputs that depend on it.
+pub fn Pattern.columns(self) -> List<List<Int>> {
+  claim result.size == @input_count
+  claim every entry in @entries { result[entry.input].has(entry.output) }
+
+  var columns = List.filled(@input_count, List<Int>())
+  for entry in @entries { columns[entry.input].push(entry.output) }
+  columns
+}
+
 // Returns the entries that are in either pattern.
 pub fn Pattern.union(self, other: Pattern) -> Pattern fails Problem {
   claim fails == (@output_count != other.output_count or @input_count != other.input_count)

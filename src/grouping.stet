@@ -1,0 +1,111 @@
+// Sorts inputs into groups that can be nudged at once.
+import ./pattern { Pattern }
+
+const ungrouped = -1
+
+pub type Grouping { pub readonly count: Size, pub readonly group_of: List<Int> }
+  claim every group in @group_of { 0 <= group < @count }
+
+// No two inputs in a group affect the same output.
+pub spec fn keeps_apart(pattern: Pattern, group_of: [Int]) -> Bool {
+  group_of.size == pattern.input_count and every a in pattern.entries {
+    every b in pattern.entries {
+      if a.output == b.output and a.input != b.input and group_of[a.input] != ungrouped {
+        group_of[a.input] != group_of[b.input]
+      }
+    }
+  }
+}
+
+// Finding the fewest groups is NP-hard, so this tries a few orders and keeps the best result.
+pub fn Grouping.new(pattern: Pattern) -> Grouping {
+  claim keeps_apart(pattern, result.group_of)
+
+  columns = pattern.columns()
+  in_order = group_greedily(pattern, columns, List.filled(columns.size, 0))
+  busiest_first = group_greedily(pattern, columns, columns.map(column => -column.size))
+  if busiest_first.count < in_order.count { busiest_first } else { in_order }
+}
+
+// Lists the inputs of each group, in increasing order.
+pub fn Grouping.members(self) -> List<List<Int>> { positions_by_key(@group_of, @count) }
+
+// Lists, for each key, the positions in `keys` that have it.
+pub fn positions_by_key(keys: [Int], key_count: Size) -> List<List<Int>> {
+  proved require every key in keys { 0 <= key < key_count }
+  claim result.size == key_count and lists_each_once(result, keys)
+
+  var positions = List.filled(key_count, List<Int>())
+  for at, key in keys {
+    invariant lists_each_once(positions, keys[..at])
+
+    positions[key].push(at)
+  }
+
+  positions
+}
+
+// Each position in `keys` is in its own key's list exactly once, and the lists have nothing else.
+pub spec fn lists_each_once(lists: [List<Int>], keys: [Int]) -> Bool {
+  (every at, key in keys { 0 <= key < lists.size and lists[key].has(at) })
+    and every key, list in lists {
+      every i, at in list {
+        0 <= at < keys.size and keys[at] == key and every earlier in 0..i { list[earlier] < at }
+      }
+    }
+}
+
+// Fills one group at a time with every input that still fits, taking those of lower rank first.
+fn group_greedily(pattern: Pattern, columns: [List<Int>], ranks: [Int]) -> Grouping {
+  proved require columns.size == pattern.input_count
+  proved require every entry in pattern.entries { columns[entry.input].has(entry.output) }
+  claim keeps_apart(pattern, result.group_of)
+
+  var waiting = List.filled_by(columns.size, input => input)
+  waiting.sort_by_int(input => ranks[input])
+
+  // An output is taken in a group once an input of that group affects it.
+  var taken_in = List.filled(pattern.output_count, ungrouped)
+  var group_of = List.filled(columns.size, ungrouped)
+  var group: Size = 0
+  while not waiting.is_empty() {
+    invariant keeps_apart(pattern, group_of)
+    invariant every each in group_of { ungrouped <= each < group }
+    invariant every input, each in group_of {
+      if each == ungrouped { waiting.has(input) }
+    }
+
+    var left_over = List<Int>()
+    for at, input in waiting {
+      invariant keeps_apart(pattern, group_of)
+      invariant every each in group_of { ungrouped <= each <= group }
+      invariant every other, each in group_of {
+        if each == ungrouped { left_over.has(other) or waiting[at..].has(other) }
+      }
+
+      invariant every entry in pattern.entries {
+        if group_of[entry.input] == group { taken_in[entry.output] == group }
+      }
+
+      if columns[input].any(output => taken_in[output] == group) {
+        left_over.push(input)
+      } else {
+        group_of[input] = group
+        take_outputs(edit taken_in, columns[input], group)
+      }
+    }
+
+    waiting = left_over
+    group += 1
+  }
+
+  Grouping { count: group, group_of }
+}
+
+fn take_outputs(edit taken_in: [Int], outputs: [Int], group: Int) {
+  claim every output in 0..taken_in.size {
+    taken_in[output] == if outputs.has(output) { group } else { (old taken_in)[output] }
+  }
+
+  for output in outputs { taken_in[output] = group }
+}

@@ -1,0 +1,36 @@
+// Patterns that several modules' tests share.
+import random
+import ./pattern { Entry, Pattern }
+
+pub type Index = Int where 0 <= it < 8
+
+pub fn square_of(pairs: [(Index, Index)]) -> Pattern {
+  Pattern.new(8, 8, pairs.map(((output, input)) => Entry { output, input }))
+}
+
+// The five-point stencil on a square grid.
+pub fn grid(side: Size) -> Pattern {
+  var entries = List<Entry>()
+  for y in 0..side {
+    for x in 0..side {
+      for (near_x, near_y) in [(x, y), (x - 1, y), (x + 1, y), (x, y - 1), (x, y + 1)] {
+        if 0 <= near_x < side and 0 <= near_y < side {
+          entries.push(Entry { output: y * side + x, input: near_y * side + near_x })
+        }
+      }
+    }
+  }
+
+  Pattern.new(side * side, side * side, entries)
+}
+
+// Each output depends on its own input and the last one, and the last output on every input.
+pub fn arrowhead(size: Size) -> Pattern {
+  Pattern.of_rows(size, List.filled_by(size, output => [output, size - 1])).symmetric()
+}
+
+// Each output depends on three inputs that are drawn at random.
+pub fn scattered(size: Size, seed: Int) -> Pattern {
+  var rng = random.new(seed)
+  Pattern.of_rows(size, List.filled_by(size, _ => List.filled_by(3, _ => rng.below(size))))
+}
