@@ -3,9 +3,11 @@
 
 pub module
 
+import ./src/matrix
 import ./src/pattern
 import ./src/problem
 
 pub type Entry = pattern.Entry
+pub type Matrix = matrix.Matrix
 pub type Pattern = pattern.Pattern
 pub type Problem = problem.Problem
