@@ -5,9 +5,14 @@ pub module
 
 import ./src/matrix
 import ./src/pattern
+import ./src/plan
 import ./src/problem
+import ./src/sampling
 
 pub type Entry = pattern.Entry
 pub type Matrix = matrix.Matrix
+pub type Options = plan.Options
 pub type Pattern = pattern.Pattern
+pub type Plan = plan.Plan
 pub type Problem = problem.Problem
+pub type Scheme = sampling.Scheme

@@ -4,6 +4,12 @@ pub type Problem =
   | entry_out_of_range(Int, Int)  // The output and the input.
   | shapes_differ
   | not_square
+  | wrong_input_count(Int, Int)  // How many were expected, and how many there were.
+  | wrong_output_count(Int, Int)
+  | wrong_step_count(Int, Int)
+  | input_not_finite(Int)
+  | output_not_finite(Int)
+  | bad_step(Int)               // The input.
   | slope_not_finite(Int, Int)  // The output and the input.
 
 Problem is Shown {
@@ -13,6 +19,13 @@ Problem is Shown {
         "output {output} and input {input} aren't both inside the pattern's shape"
       :shapes_differ => "the two patterns have different numbers of inputs or outputs"
       :not_square => "a Hessian's pattern needs as many outputs as inputs"
+      :wrong_input_count(expected, found) => "expected {expected} inputs, but got {found}"
+      :wrong_output_count(expected, found) =>
+        "expected {expected} outputs, but the function returned {found}"
+      :wrong_step_count(expected, found) => "expected {expected} steps, but got {found}"
+      :input_not_finite(input) => "input {input} isn't finite"
+      :output_not_finite(output) => "output {output} isn't finite at or near the point"
+      :bad_step(input) => "the step for input {input} doesn't move it to another finite number"
       :slope_not_finite(output, input) =>
         "the slope of output {output} along input {input} is too large for a float"
     }

@@ -34,3 +34,33 @@ pub fn scattered(size: Size, seed: Int) -> Pattern {
   var rng = random.new(seed)
   Pattern.of_rows(size, List.filled_by(size, _ => List.filled_by(3, _ => rng.below(size))))
 }
+
+// A weight for each entry, which differs from every other but its mirror image's.
+pub fn weight(entry: Entry) -> F64 {
+  F64(1 + min(entry.output, entry.input) + 8 * max(entry.output, entry.input))
+}
+
+// A function whose slopes are exactly the weights of the pattern's entries.
+pub fn linear(pattern: Pattern, x: [F64]) -> List<F64> {
+  var outputs = List.filled(pattern.output_count, 0.0)
+  for entry in pattern.entries { outputs[entry.output] += weight(entry) * x[entry.input] }
+  outputs
+}
+
+// Each output is the sum of sin(input + output) over its entries.
+pub fn waves(pattern: Pattern, x: [F64]) -> List<F64> {
+  var outputs = List.filled(pattern.output_count, 0.0)
+  for entry in pattern.entries {
+    outputs[entry.output] += (x[entry.input] + F64(entry.output % 7)).sin()
+  }
+
+  outputs
+}
+
+pub fn waves_slope(entry: Entry, x: [F64]) -> F64 { (x[entry.input] + F64(entry.output % 7)).cos() }
+
+// A point whose inputs are between -2 and 2.
+pub fn random_point(size: Size, seed: Int) -> List<F64> {
+  var rng = random.new(seed)
+  List.filled_by(size, _ => 4.0 * rng.float() - 2.0)
+}

@@ -1,0 +1,99 @@
+import ./samples { Index, linear, random_point, waves, waves_slope, weight }
+
+// With whole numbers for inputs and steps, a linear function's slopes come out exactly.
+const whole_point: List<F64> = [3.0, -1.0, 4.0, 0.0, -5.0, 9.0, 2.0, -6.0]
+const whole_steps: List<F64> = [1.0, 2.0, -1.0, 4.0, 3.0, -8.0, 5.0, 7.0]
+
+test "each Jacobian entry is recovered, in the announced calls" (
+  pairs: List<(Index, Index)>,
+  scheme: Scheme,
+) {
+  pattern = samples.square_of(pairs)
+  plan = Plan.for_jacobian(pattern, scheme)
+  var calls = 0
+  found = plan.estimate(
+    whole_point,
+    x => {
+      calls += 1
+      linear(pattern, x)
+    },
+    Options { steps: whole_steps },
+  )
+
+  expect found.values == pattern.entries.map(weight)
+  expect calls == plan.calls()
+}
+
+test "one plan finds a curved function's slopes at several points" {
+  (scheme, error) = each((Scheme.forward, 1e-6), (Scheme.central, 1e-9))
+  pattern = samples.scattered(300, 1)
+  plan = Plan.for_jacobian(pattern, scheme)
+  for seed in 0..3 {
+    point = random_point(300, seed)
+    found = plan.estimate(point, x => waves(pattern, x))
+    for at, entry in pattern.entries {
+      expect found.values[at].is_near(waves_slope(entry, point), error)
+    }
+  }
+}
+
+test "a function may have more or fewer outputs than inputs" {
+  pattern = each(
+    Pattern.of_rows(2, [[0], [], [0, 1], [1]]),
+    Pattern.of_rows(5, [[1, 4]]),
+    Pattern.of_rows(3, []),
+    Pattern.of_rows(0, [[]]),
+  )
+  found = Plan.for_jacobian(pattern)
+    .estimate(List.filled(pattern.input_count, 0.0), x => linear(pattern, x))
+  expect found.values == pattern.entries.map(weight)
+}
+
+fn one_by_one() -> Plan { Plan.for_jacobian(Pattern.banded(1, 0, 0)) }
+
+test "a step grows with its input" {
+  found = one_by_one().estimate([1e20], x => [x[0] * x[0]])
+  expect found.get(0, 0).is_near(2e20, 1e13)
+}
+
+test "forward steps keep to one side of a bound" {
+  expect one_by_one().estimate([0.0], x => [x[0].pow(2.5)]).get(0, 0).is_near(0.0, 1e-6)
+
+  downward = Options { steps: [-1e-8] }
+  expect one_by_one().estimate([1.0], x => [(1.0 - x[0]).pow(2.5)]) fails :output_not_finite(0)
+  found = one_by_one().estimate([1.0], x => [(1.0 - x[0]).pow(2.5)], downward)
+  expect found.get(0, 0).is_near(0.0, 1e-6)
+}
+
+test "a bad point or step is refused before any call" {
+  (point, steps, expected): (List<F64>, List<F64>?, Problem) = each(
+    ([1.0, 2.0], none, :wrong_input_count(1, 2)),
+    ([F64.nan()], none, :input_not_finite(0)),
+    ([F64.max_value()], none, :bad_step(0)),
+    ([1.0], [], :wrong_step_count(1, 0)),
+    ([1.0], [1e-30], :bad_step(0)),
+    ([1.0], [F64.nan()], :bad_step(0)),
+  )
+  _ = one_by_one()
+      .estimate(point, _ => panic("the function was called"), Options { steps }) catch problem {
+    expect problem == expected
+    return
+  }
+
+  expect false
+}
+
+test "a bad answer from the function is refused" {
+  expect one_by_one().estimate([1.0], _ => [1.0, 2.0]) fails :wrong_output_count(1, 2)
+  expect one_by_one().estimate([0.0], x => [1.0 / x[0]]) fails :output_not_finite(0)
+  expect one_by_one().estimate([0.0], x => [x[0].sign() * 1e305]) fails :slope_not_finite(0, 0)
+}
+
+type Diverged {}
+
+test "the function's own failure is passed on" {
+  expect one_by_one().estimate([1.0], x => {
+    if x[0] > 1.0 { fail Diverged {} }
+    [x[0]]
+  }) fails Diverged {}
+}

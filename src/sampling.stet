@@ -1,0 +1,50 @@
+// Chooses how far to nudge each input, and calls the user's function.
+import ./problem { Problem }
+
+// A difference is taken across `span` steps. The relative steps are the square root and the cube
+// root of a float's precision, which balance each scheme's truncation error against rounding.
+pub table Scheme | calls_per_group: Size | span: F64 | relative_step: F64 {
+  forward        | 1                     | 1.0       | 1.4901161193847656e-8
+  central        | 2                     | 2.0       | 6.0554544523933395e-6
+}
+
+// Returns a step for each input: the one that was given, or else one in proportion to the input.
+// Each is rounded to what adding it really changes, so that rounding doesn't spoil a slope.
+pub fn choose_steps(x: [F64], given: List<F64>?, relative_step: F64) -> List<F64> fails Problem {
+  claim if succeeds { result.size == x.size }
+
+  if given is some(steps) and steps.size != x.size { fail :wrong_step_count(x.size, steps.size) }
+  var chosen = List<F64>()
+  for input, value in x {
+    if not value.is_finite() { fail :input_not_finite(input) }
+    wanted = if given is some(steps) { steps[input] } else { relative_step * max(value.abs(), 1.0) }
+    step = (value + wanted) - value
+
+    // No input is ever moved by more than two steps, in either direction.
+    if step == 0.0 or not (value.abs() + 2.0 * step.abs()).is_finite() { fail :bad_step(input) }
+    chosen.push(step)
+  }
+
+  chosen
+}
+
+// Every call of the user's function goes through here, so that claims can count them.
+pub fn evaluate<E>(f: fn([F64]) -> List<F64> fails E, point: [F64], output_count: Size) -> List<F64>
+    fails E | Problem {
+  claim if succeeds { result.size == output_count }
+
+  outputs = f(point)
+  if outputs.size != output_count { fail Problem.wrong_output_count(output_count, outputs.size) }
+  if outputs.find_where(value => not value.is_finite()) is some(output) {
+    fail Problem.output_not_finite(output)
+  }
+
+  outputs
+}
+
+// Returns x with some of its inputs moved by a multiple of their steps.
+pub fn nudged(x: [F64], inputs: [Int], steps: [F64], multiple: F64) -> List<F64> {
+  var point = copy x
+  for input in inputs { point[input] = x[input] + multiple * steps[input] }
+  point
+}
