@@ -3,6 +3,7 @@
 
 pub module
 
+import ./src/grouping
 import ./src/matrix
 import ./src/pattern
 import ./src/plan
@@ -10,6 +11,7 @@ import ./src/problem
 import ./src/sampling
 
 pub type Entry = pattern.Entry
+pub type Kind = grouping.Kind
 pub type Matrix = matrix.Matrix
 pub type Options = plan.Options
 pub type Pattern = pattern.Pattern

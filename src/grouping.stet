@@ -1,30 +1,49 @@
 // Sorts inputs into groups that can be nudged at once.
-import ./pattern { Pattern }
+import ./pattern { Entry, Pattern }
 
 const ungrouped = -1
+
+pub type Kind = jacobian | hessian
 
 pub type Grouping { pub readonly count: Size, pub readonly group_of: List<Int> }
   claim every group in @group_of { 0 <= group < @count }
 
-// No two inputs in a group affect the same output.
-pub spec fn keeps_apart(pattern: Pattern, group_of: [Int]) -> Bool {
-  group_of.size == pattern.input_count and every a in pattern.entries {
-    every b in pattern.entries {
-      if a.output == b.output and a.input != b.input and group_of[a.input] != ungrouped {
-        group_of[a.input] != group_of[b.input]
+// No two inputs in a group affect the same output. A Hessian makes one exception, for an output
+// whose own input is in an earlier group, since symmetry has already revealed those entries.
+pub spec fn keeps_apart(pattern: Pattern, kind: Kind, group_of: [Int]) -> Bool {
+  group_of.size == pattern.input_count
+    and (kind is :jacobian or pattern.output_count == pattern.input_count)
+    and every a in pattern.entries {
+      every b in pattern.entries {
+        if a.output == b.output and a.input != b.input and group_of[a.input] != ungrouped {
+          group_of[a.input] != group_of[b.input]
+            or (kind is :hessian and 0 <= group_of[a.output] < group_of[a.input])
+        }
       }
     }
-  }
 }
 
 // Finding the fewest groups is NP-hard, so this tries a few orders and keeps the best result.
-pub fn Grouping.new(pattern: Pattern) -> Grouping {
-  claim keeps_apart(pattern, result.group_of)
+pub fn Grouping.new(pattern: Pattern, kind: Kind) -> Grouping {
+  proved require kind is :jacobian or pattern.output_count == pattern.input_count
+  claim keeps_apart(pattern, kind, result.group_of)
 
   columns = pattern.columns()
-  in_order = group_greedily(pattern, columns, List.filled(columns.size, 0))
-  busiest_first = group_greedily(pattern, columns, columns.map(column => -column.size))
+  in_order = group_greedily(pattern, kind, columns, List.filled(columns.size, 0))
+  busiest_first = group_greedily(pattern, kind, columns, columns.map(column => -column.size))
   if busiest_first.count < in_order.count { busiest_first } else { in_order }
+}
+
+// Returns the entry whose difference gives this entry's slope. In a Hessian, an entry and its
+// mirror image are both read when the earlier of their two inputs is nudged.
+pub fn Grouping.source_of(self, entry: Entry, kind: Kind) -> Entry {
+  match kind {
+    :jacobian => entry
+    :hessian => {
+      is_earlier = (@group_of[entry.input], entry.input) <= (@group_of[entry.output], entry.output)
+      if is_earlier { entry } else { entry.flipped() }
+    }
+  }
 }
 
 // Lists the inputs of each group, in increasing order.
@@ -56,10 +75,13 @@ pub spec fn lists_each_once(lists: [List<Int>], keys: [Int]) -> Bool {
 }
 
 // Fills one group at a time with every input that still fits, taking those of lower rank first.
-fn group_greedily(pattern: Pattern, columns: [List<Int>], ranks: [Int]) -> Grouping {
+// For a Jacobian that's the method of Curtis, Powell and Reid, and for a Hessian, Powell and
+// Toint's.
+fn group_greedily(pattern: Pattern, kind: Kind, columns: [List<Int>], ranks: [Int]) -> Grouping {
+  proved require kind is :jacobian or pattern.output_count == pattern.input_count
   proved require columns.size == pattern.input_count
   proved require every entry in pattern.entries { columns[entry.input].has(entry.output) }
-  claim keeps_apart(pattern, result.group_of)
+  claim keeps_apart(pattern, kind, result.group_of)
 
   var waiting = List.filled_by(columns.size, input => input)
   waiting.sort_by_int(input => ranks[input])
@@ -69,16 +91,22 @@ fn group_greedily(pattern: Pattern, columns: [List<Int>], ranks: [Int]) -> Group
   var group_of = List.filled(columns.size, ungrouped)
   var group: Size = 0
   while not waiting.is_empty() {
-    invariant keeps_apart(pattern, group_of)
+    invariant keeps_apart(pattern, kind, group_of)
     invariant every each in group_of { ungrouped <= each < group }
+    invariant are_waiting(waiting, group_of)
     invariant every input, each in group_of {
       if each == ungrouped { waiting.has(input) }
     }
 
     var left_over = List<Int>()
     for at, input in waiting {
-      invariant keeps_apart(pattern, group_of)
+      invariant keeps_apart(pattern, kind, group_of)
       invariant every each in group_of { ungrouped <= each <= group }
+      invariant are_waiting(left_over, group_of)
+      invariant every later in at..waiting.size {
+        group_of[waiting[later]] == ungrouped and not left_over.has(waiting[later])
+      }
+
       invariant every other, each in group_of {
         if each == ungrouped { left_over.has(other) or waiting[at..].has(other) }
       }
@@ -87,7 +115,11 @@ fn group_greedily(pattern: Pattern, columns: [List<Int>], ranks: [Int]) -> Group
         if group_of[entry.input] == group { taken_in[entry.output] == group }
       }
 
-      if columns[input].any(output => taken_in[output] == group) {
+      clashes = columns[input].any(
+        output => taken_in[output] == group
+          and not (kind is :hessian and 0 <= group_of[output] < group)
+      )
+      if clashes {
         left_over.push(input)
       } else {
         group_of[input] = group
@@ -100,6 +132,15 @@ fn group_greedily(pattern: Pattern, columns: [List<Int>], ranks: [Int]) -> Group
   }
 
   Grouping { count: group, group_of }
+}
+
+// The inputs are all different, and none has a group yet.
+spec fn are_waiting(inputs: [Int], group_of: [Int]) -> Bool {
+  every at, input in inputs {
+    0 <= input < group_of.size
+      and group_of[input] == ungrouped
+      and every earlier in 0..at { inputs[earlier] != input }
+  }
 }
 
 fn take_outputs(edit taken_in: [Int], outputs: [Int], group: Int) {

@@ -2,7 +2,7 @@ import ./samples { Index }
 
 test "each input is in one group, and shares no output there" (pairs: List<(Index, Index)>) {
   pattern = samples.square_of(pairs)
-  groups = Grouping.new(pattern).members()
+  groups = Grouping.new(pattern, :jacobian).members()
   expect groups.flat_map(group => group).sorted() == [0, 1, 2, 3, 4, 5, 6, 7]
   for group in groups {
     expect not group.is_empty()
@@ -11,12 +11,18 @@ test "each input is in one group, and shares no output there" (pairs: List<(Inde
 }
 
 test "a band needs as many groups as it is wide" {
-  expect Grouping.new(Pattern.banded(10_000, 1, 1)).count == 3
-  expect Grouping.new(Pattern.banded(1000, 2, 4)).count == 7
+  expect Grouping.new(Pattern.banded(10_000, 1, 1), :jacobian).count == 3
+  expect Grouping.new(Pattern.banded(1000, 2, 4), :jacobian).count == 7
 }
 
 test "an output that depends on everything keeps every input apart" {
-  expect Grouping.new(samples.arrowhead(50)).count == 50
+  expect Grouping.new(samples.arrowhead(50), :jacobian).count == 50
 }
 
-test "no inputs need no groups" { expect Grouping.new(Pattern.new(3, 0, [])).count == 0 }
+test "no inputs need no groups" {
+  expect Grouping.new(Pattern.new(3, 0, []), :jacobian).count == 0
+}
+
+test "symmetry lets a Hessian's inputs share an output that depends on everything" {
+  expect Grouping.new(samples.arrowhead(10_000), :hessian).count == 2
+}

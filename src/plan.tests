@@ -97,3 +97,50 @@ test "the function's own failure is passed on" {
     [x[0]]
   }) fails Diverged {}
 }
+
+test "each Hessian entry is recovered, in the announced calls" (
+  pairs: List<(Index, Index)>,
+  scheme: Scheme,
+) {
+  given = samples.square_of(pairs)
+  pattern = given.symmetric()
+  plan = Plan.for_hessian(given, scheme)
+  var calls = 0
+  found = plan.estimate(
+    whole_point,
+    x => {
+      calls += 1
+      linear(pattern, x)
+    },
+    Options { steps: whole_steps },
+  )
+
+  expect found.pattern.entries == pattern.entries
+  expect found.values == pattern.entries.map(weight)
+  expect calls == plan.calls()
+}
+
+test "a curved function's Hessian is accurate and exactly symmetric" {
+  (scheme, error) = each((Scheme.forward, 1e-5), (Scheme.central, 1e-8))
+  scattered = samples.scattered(100, 2).union(Pattern.banded(100, 0, 0)).symmetric()
+  pattern = each(samples.grid(10), samples.arrowhead(30), scattered)
+  point = random_point(pattern.input_count, 3)
+  found =
+    Plan.for_hessian(pattern, scheme).estimate(point, x => samples.coupled_gradient(pattern, x))
+
+  var exact = Map<Entry, F64>()
+  for entry in pattern.entries {
+    slope = -(point[entry.output] + point[entry.input]).sin()
+    exact.get_or_insert(entry, 0.0) += slope
+    exact.get_or_insert(Entry { ..entry, input: entry.output }, 0.0) += slope
+  }
+
+  for entry in pattern.entries {
+    expect found.get(entry.output, entry.input).is_near(exact.get(entry) else F64.nan(), error)
+    expect found.get(entry.output, entry.input) == found.get(entry.input, entry.output)
+  }
+}
+
+test "a Hessian's pattern has to be square" {
+  expect Plan.for_hessian(Pattern.of_rows(2, [[0]])) fails :not_square
+}

@@ -64,3 +64,14 @@ pub fn random_point(size: Size, seed: Int) -> List<F64> {
   var rng = random.new(seed)
   List.filled_by(size, _ => 4.0 * rng.float() - 2.0)
 }
+
+// The gradient of the sum of sin(x[i] + x[j]) over the entries of a symmetric pattern, halved.
+// Its Hessian has that pattern if the diagonal is there.
+pub fn coupled_gradient(pattern: Pattern, x: [F64]) -> List<F64> {
+  var gradient = List.filled(pattern.output_count, 0.0)
+  for entry in pattern.entries {
+    gradient[entry.output] += (x[entry.output] + x[entry.input]).cos()
+  }
+
+  gradient
+}
