@@ -9,12 +9,16 @@ import ./src/pattern
 import ./src/plan
 import ./src/problem
 import ./src/sampling
+import ./src/spot_check
 
 pub type Entry = pattern.Entry
+pub type Estimate = plan.Estimate
 pub type Kind = grouping.Kind
+pub type Magnitude = sampling.Magnitude
 pub type Matrix = matrix.Matrix
 pub type Options = plan.Options
 pub type Pattern = pattern.Pattern
 pub type Plan = plan.Plan
 pub type Problem = problem.Problem
 pub type Scheme = sampling.Scheme
+pub type SpotCheck = spot_check.SpotCheck

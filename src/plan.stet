@@ -3,12 +3,18 @@ import ./grouping { Grouping, Kind, keeps_apart, lists_each_once, positions_by_k
 import ./matrix { Matrix }
 import ./pattern { Entry, Pattern }
 import ./problem { Problem }
-import ./sampling { Scheme, choose_steps, evaluate, nudged }
+import ./sampling { Magnitude, Scheme, choose_steps, evaluate, nudged }
+import ./spot_check { SpotCheck }
+
+// With one direction, a missed entry can hide behind an input that happens to be nudged alike.
+pub const default_check_directions = 2
 
 pub type Plan {
   pub readonly pattern: Frozen<Pattern>,
   pub readonly kind: Kind,
   pub readonly scheme: Scheme,
+  // How many random directions the spot check tries. With none, it's skipped.
+  pub readonly check_directions: Size,
   // The inputs of each group.
   pub readonly groups: List<List<Int>>,
   grouping: Grouping,
@@ -30,9 +36,35 @@ pub type Plan {
 pub data Options {
   // How far to nudge each input. A negative step nudges it downward.
   steps: List<F64>? = none,
+  // The spot check lets an output be off by this share of its slopes' total effect.
+  tolerance: Magnitude = 1e-4,
+  // How far the function's outputs may be from the truth, beyond their own rounding.
+  noise: Magnitude = 0.0,
+  // Chooses the spot check's directions.
+  seed: Int = 0,
 }
 
-pub fn Plan.for_jacobian(take pattern: Pattern, scheme: Scheme = :forward) -> Plan {
+pub type Estimate {
+  // What the function returned at the point itself.
+  pub readonly outputs: List<F64>,
+  pub readonly check: SpotCheck,
+  // The slopes, even if the spot check failed.
+  pub readonly unchecked_matrix: Matrix,
+}
+
+// Returns the slopes, unless the spot check failed.
+pub fn Estimate.matrix(self) -> read Matrix fails Problem {
+  claim fails == (@check is :incomplete(_))
+
+  if @check is :incomplete(outputs) { fail :incomplete_pattern(outputs) }
+  @unchecked_matrix
+}
+
+pub fn Plan.for_jacobian(
+  take pattern: Pattern,
+  scheme: Scheme = :forward,
+  check_directions: Size = default_check_directions,
+) -> Plan {
   claim identical(result.pattern.entries, old pattern.entries)
 
   // No two inputs in a group affect the same output.
@@ -44,12 +76,16 @@ pub fn Plan.for_jacobian(take pattern: Pattern, scheme: Scheme = :forward) -> Pl
     }
   }
 
-  make_plan(pattern, :jacobian, scheme)
+  make_plan(pattern, :jacobian, scheme, check_directions)
 }
 
 // Plans a Hessian, which is estimated from calls of the gradient. The pattern may have either
 // triangle or both, and needs the diagonal entries that aren't 0.
-pub fn Plan.for_hessian(pattern: Pattern, scheme: Scheme = :forward) -> Plan fails Problem {
+pub fn Plan.for_hessian(
+  pattern: Pattern,
+  scheme: Scheme = :forward,
+  check_directions: Size = default_check_directions,
+) -> Plan fails Problem {
   claim fails == (pattern.output_count != pattern.input_count)
 
   // No other input of the group affects the output that an entry is read from.
@@ -74,10 +110,10 @@ pub fn Plan.for_hessian(pattern: Pattern, scheme: Scheme = :forward) -> Plan fai
     }
   }
 
-  make_plan(pattern.symmetric(), :hessian, scheme)
+  make_plan(pattern.symmetric(), :hessian, scheme, check_directions)
 }
 
-fn make_plan(take pattern: Pattern, kind: Kind, scheme: Scheme) -> Plan {
+fn make_plan(take pattern: Pattern, kind: Kind, scheme: Scheme, check_directions: Size) -> Plan {
   proved require kind is :jacobian or pattern.output_count == pattern.input_count
 
   grouping = Grouping.new(pattern, kind)
@@ -87,6 +123,7 @@ fn make_plan(take pattern: Pattern, kind: Kind, scheme: Scheme) -> Plan {
     pattern: Frozen.of(pattern),
     kind,
     scheme,
+    check_directions,
     groups: grouping.members(),
     revealed: positions_by_key(revealing_groups, grouping.count),
     grouping,
@@ -94,26 +131,56 @@ fn make_plan(take pattern: Pattern, kind: Kind, scheme: Scheme) -> Plan {
   }
 }
 
-// Says how many times `estimate` will call the function.
-pub fn Plan.calls(self) -> Int { 1 + @groups.size * @scheme.calls_per_group }
+// Says how many times `estimate` will call the function, including the spot check.
+pub fn Plan.calls(self) -> Int {
+  1 + @groups.size * @scheme.calls_per_group + @check_directions * @scheme.calls_per_direction
+}
 
-// Finds the slopes of f at x. For a Hessian, f is the gradient. A failure of f is passed on.
+// Finds the slopes of f at x, and spot-checks them. For a Hessian, f is the gradient. A failure of
+// f is passed on.
 pub fn Plan.estimate<E>(
   self,
   x: [F64],
   f: fn([F64]) -> List<F64> fails E,
   options: Options = Options {},
-) -> Matrix fails E | Problem {
+) -> Estimate fails E | Problem {
   claim if succeeds { evaluate.calls.size == @calls() }
+  claim if succeeds { result.unchecked_matrix.pattern.entries == @pattern.entries }
+  claim if succeeds { (result.check is :skipped) == (@check_directions == 0) }
 
   if x.size != @pattern.input_count { fail Problem.wrong_input_count(@pattern.input_count, x.size) }
   steps = choose_steps(x, options.steps, @scheme.relative_step)
   outputs = evaluate(f, x, @pattern.output_count)
+  slopes = @recover(f, x, outputs, steps)
+  if @check_directions == 0 {
+    return Estimate { outputs, check: :skipped, unchecked_matrix: slopes }
+  }
+
+  evidence =
+    spot_check.gather(f, x, outputs, steps, slopes, @scheme, @check_directions, options.seed)
+  allowances =
+    evidence.allowances(outputs, steps, slopes, @sources, options.tolerance, options.noise)
+  Estimate { outputs, check: evidence.judge(allowances), unchecked_matrix: slopes }
+}
+
+// Nudges each group in turn from x, where f returned `outputs`.
+fn Plan.recover<E>(
+  self,
+  f: fn([F64]) -> List<F64> fails E,
+  x: [F64],
+  outputs: [F64],
+  steps: [F64],
+) -> Matrix fails E | Problem {
+  claim if succeeds {
+    evaluate.calls.size == @groups.size * @scheme.calls_per_group
+  }
+
+  claim if succeeds { result.pattern.entries == @pattern.entries }
 
   // An entry that no group revealed would stay a NaN, which a matrix refuses.
   var slopes = List.filled(@pattern.entries.size, F64.nan())
   for group, inputs in @groups {
-    invariant evaluate.calls.size == 1 + group * @scheme.calls_per_group
+    invariant evaluate.calls.size == group * @scheme.calls_per_group
     invariant slopes.size == @pattern.entries.size
 
     ahead = evaluate(f, nudged(x, inputs, steps, 1.0), outputs.size)

@@ -20,7 +20,7 @@ test "each Jacobian entry is recovered, in the announced calls" (
     Options { steps: whole_steps },
   )
 
-  expect found.values == pattern.entries.map(weight)
+  expect found.matrix().values == pattern.entries.map(weight)
   expect calls == plan.calls()
 }
 
@@ -32,7 +32,7 @@ test "one plan finds a curved function's slopes at several points" {
     point = random_point(300, seed)
     found = plan.estimate(point, x => waves(pattern, x))
     for at, entry in pattern.entries {
-      expect found.values[at].is_near(waves_slope(entry, point), error)
+      expect found.matrix().values[at].is_near(waves_slope(entry, point), error)
     }
   }
 }
@@ -46,23 +46,23 @@ test "a function may have more or fewer outputs than inputs" {
   )
   found = Plan.for_jacobian(pattern)
     .estimate(List.filled(pattern.input_count, 0.0), x => linear(pattern, x))
-  expect found.values == pattern.entries.map(weight)
+  expect found.matrix().values == pattern.entries.map(weight)
 }
 
 fn one_by_one() -> Plan { Plan.for_jacobian(Pattern.banded(1, 0, 0)) }
 
 test "a step grows with its input" {
   found = one_by_one().estimate([1e20], x => [x[0] * x[0]])
-  expect found.get(0, 0).is_near(2e20, 1e13)
+  expect found.matrix().get(0, 0).is_near(2e20, 1e13)
 }
 
 test "forward steps keep to one side of a bound" {
-  expect one_by_one().estimate([0.0], x => [x[0].pow(2.5)]).get(0, 0).is_near(0.0, 1e-6)
+  expect one_by_one().estimate([0.0], x => [x[0].pow(2.5)]).matrix().get(0, 0).is_near(0.0, 1e-6)
 
   downward = Options { steps: [-1e-8] }
   expect one_by_one().estimate([1.0], x => [(1.0 - x[0]).pow(2.5)]) fails :output_not_finite(0)
   found = one_by_one().estimate([1.0], x => [(1.0 - x[0]).pow(2.5)], downward)
-  expect found.get(0, 0).is_near(0.0, 1e-6)
+  expect found.matrix().get(0, 0).is_near(0.0, 1e-6)
 }
 
 test "a bad point or step is refused before any call" {
@@ -115,8 +115,8 @@ test "each Hessian entry is recovered, in the announced calls" (
     Options { steps: whole_steps },
   )
 
-  expect found.pattern.entries == pattern.entries
-  expect found.values == pattern.entries.map(weight)
+  expect found.matrix().pattern.entries == pattern.entries
+  expect found.matrix().values == pattern.entries.map(weight)
   expect calls == plan.calls()
 }
 
@@ -136,8 +136,11 @@ test "a curved function's Hessian is accurate and exactly symmetric" {
   }
 
   for entry in pattern.entries {
-    expect found.get(entry.output, entry.input).is_near(exact.get(entry) else F64.nan(), error)
-    expect found.get(entry.output, entry.input) == found.get(entry.input, entry.output)
+    expect found.matrix()
+      .get(entry.output, entry.input)
+      .is_near(exact.get(entry) else F64.nan(), error)
+    expect found.matrix().get(entry.output, entry.input)
+      == found.matrix().get(entry.input, entry.output)
   }
 }
 

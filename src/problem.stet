@@ -9,8 +9,11 @@ pub type Problem =
   | wrong_step_count(Int, Int)
   | input_not_finite(Int)
   | output_not_finite(Int)
-  | bad_step(Int)               // The input.
-  | slope_not_finite(Int, Int)  // The output and the input.
+  | bad_step(Int)                  // The input.
+  | slope_not_finite(Int, Int)     // The output and the input.
+  | incomplete_pattern(List<Int>)  // The outputs that the spot check named.
+
+const outputs_to_print = 10
 
 Problem is Shown {
   fn text(self) -> Text {
@@ -28,6 +31,16 @@ Problem is Shown {
       :bad_step(input) => "the step for input {input} doesn't move it to another finite number"
       :slope_not_finite(output, input) =>
         "the slope of output {output} along input {input} is too large for a float"
+      :incomplete_pattern(outputs) => {
+        listed = outputs.first_items(outputs_to_print).map(output => "{output}").join(", ")
+        rest = if outputs.size > outputs_to_print {
+          " and {outputs.size - outputs_to_print} more"
+        } else {
+          ""
+        }
+
+        "the pattern appears incomplete for these outputs: {listed}{rest}"
+      }
     }
   }
 }

@@ -1,0 +1,153 @@
+// Looks for entries that a pattern is missing, by nudging every input at once and comparing each
+// output's change with what the matrix predicts.
+//
+// A missed entry's effect is either lost, or credited to another input of its group. Each input is
+// nudged by a different random share of its step here, so the prediction is wrong in both cases.
+import random
+import ./matrix { Matrix }
+import ./pattern { Entry }
+import ./problem { Problem }
+import ./sampling { Magnitude, Scheme, evaluate }
+
+// A bend only samples an output's error, and its terms can happen to cancel. With this margin,
+// that raises a false alarm for about one in a million outputs that have no slope.
+const bend_margin = 500.0
+
+// How much farther along a direction the second point is than the first. An output such as
+// 1 - cos(x) moves in coarse jumps, and with a whole ratio those would often show no bend at all.
+const golden_ratio = 1.618033988749895
+
+// How many times its rounding and noise an output may be off by.
+const noise_margin = 8.0
+
+// If it's incomplete, it names the outputs whose patterns appear so, in increasing order.
+pub type SpotCheck = passed | incomplete(List<Int>) | skipped
+
+// The worst that was seen of each output, over all directions.
+pub type Evidence {
+  // How far its change was from the prediction.
+  mismatches: List<F64>,
+  // How far it strayed from the line or the parabola that the scheme assumes. That shows how much
+  // of a mismatch may be down to curvature or rounding.
+  bends: List<F64>,
+}
+
+// Calls f along some random directions from x, where it returned `outputs`.
+pub fn gather<E>(
+  f: fn([F64]) -> List<F64> fails E,
+  x: [F64],
+  outputs: [F64],
+  steps: [F64],
+  slopes: Matrix,
+  scheme: Scheme,
+  directions: Size,
+  seed: Int,
+) -> Evidence fails E | Problem {
+  claim if succeeds {
+    evaluate.calls.size == directions * scheme.calls_per_direction
+  }
+
+  var rng = random.new(seed)
+  var mismatches = List.filled(outputs.size, 0.0), bends = List.filled(outputs.size, 0.0)
+  for done in 0..directions {
+    invariant evaluate.calls.size == done * scheme.calls_per_direction
+
+    direction = random_direction(x, steps, edit rng)
+    predicted = slopes.times(direction)
+    near = changes_along(f, x, outputs, direction, 1.0)
+    far = changes_along(f, x, outputs, direction, golden_ratio)
+    back = match scheme {
+      :forward => none
+      :central => some(changes_along(f, x, outputs, direction, -1.0))
+    }
+
+    for output in 0..outputs.size {
+      // An output that didn't move gives no sign of depending on anything.
+      if near[output] == 0.0 and far[output] == 0.0 { continue }
+
+      (change, bend) = change_and_bend(near[output], far[output], back.map(all => all[output]))
+      mismatches[output] = max(mismatches[output], (change - predicted[output]).abs())
+      bends[output] = max(bends[output], bend.abs())
+    }
+  }
+
+  Evidence { mismatches, bends }
+}
+
+// Each input moves the same way as its step does, in case it's at a bound.
+fn random_direction(x: [F64], steps: [F64], edit rng: random.Rng) -> List<F64> {
+  List.filled_by(
+    x.size,
+    input => (x[input] + (0.25 + 0.75 * rng.float()) * steps[input]) - x[input],
+  )
+}
+
+fn changes_along<E>(
+  f: fn([F64]) -> List<F64> fails E,
+  x: [F64],
+  outputs: [F64],
+  direction: [F64],
+  multiple: F64,
+) -> List<F64> fails E | Problem {
+  point = List.filled_by(x.size, input => x[input] + multiple * direction[input])
+  moved = evaluate(f, point, outputs.size)
+  List.filled_by(outputs.size, output => moved[output] - outputs[output])
+}
+
+// Returns the forward or central difference, and how far the far point is from where it would be
+// if the scheme were exact.
+fn change_and_bend(near: F64, far: F64, back: F64?) -> (F64, F64) {
+  behind = back else return (near, far - golden_ratio * near)
+  (odd, even) = ((near - behind) / 2.0, (near + behind) / 2.0)
+  (odd, far - golden_ratio * (odd + golden_ratio * even))
+}
+
+// Returns the largest mismatch that each output could have with a complete pattern. `sources` has
+// the entry that each slope was read from.
+pub fn Evidence.allowances(
+  self,
+  outputs: [F64],
+  steps: [F64],
+  slopes: Matrix,
+  sources: [Entry],
+  tolerance: Magnitude,
+  noise: Magnitude,
+) -> List<F64> {
+  errors = List.filled_by(
+    outputs.size,
+    output => bend_margin * @bends[output]
+      + noise_margin * (F64.epsilon() * outputs[output].abs() + noise),
+  )
+
+  // A slope carries the error of the output that it was read from, which in a Hessian may be
+  // another. These errors are mostly independent, so they add up as squares.
+  var combined = copy errors, relative = List.filled(outputs.size, 0.0)
+  for at, entry in slopes.pattern.entries {
+    source = sources[at]
+    error = errors[source.output] * (steps[entry.input] / steps[source.input])
+    combined[entry.output] = combined[entry.output].hypot(error)
+    relative[entry.output] += tolerance * (slopes.values[at] * steps[entry.input]).abs()
+  }
+
+  List.filled_by(outputs.size, output => combined[output] + relative[output])
+}
+
+pub fn Evidence.judge(self, allowances: [F64]) -> SpotCheck {
+  // It names just the outputs that are off by too much, and passes only if there are none.
+  claim match result {
+    :passed => every output, mismatch in @mismatches { mismatch <= allowances[output] }
+    :incomplete(named) => not named.is_empty() and every output: Int {
+      named.has(output)
+        == (0 <= output < @mismatches.size and not (@mismatches[output] <= allowances[output]))
+    }
+    :skipped => false
+  }
+
+  var named = List<Int>()
+  for output, mismatch in @mismatches {
+    // A NaN, which an overflow can cause, counts as too much.
+    if not (mismatch <= allowances[output]) { named.push(output) }
+  }
+
+  if named.is_empty() { :passed } else { :incomplete(named) }
+}

@@ -1,0 +1,140 @@
+import ./pattern { Pattern }
+import ./plan { Options, Plan }
+import ./samples { Index, coupled_gradient, linear, random_point, waves }
+
+test "it names just the outputs that lack an entry" (
+  given: List<(Index, Index)>,
+  missed: List<(Index, Index)>,
+  scheme: Scheme,
+) {
+  pattern = samples.square_of(given)
+  truth = samples.square_of(given + missed)
+  lacking = truth.entries.filter(entry => not pattern.has(entry.output, entry.input))
+  var expected = lacking.map(entry => entry.output)
+  expected.dedup()
+
+  found = Plan.for_jacobian(pattern, scheme).estimate(random_point(8, 1), x => linear(truth, x))
+  expect found.check == if expected.is_empty() { :passed } else { :incomplete(expected) }
+}
+
+test "one missed entry is found among ten thousand outputs" {
+  // Input 7001 is in the same group as one of the output's own, so its effect is credited to that.
+  pattern = Pattern.banded(10_000, 1, 1)
+  truth = pattern.union(Pattern.new(10_000, 10_000, [Entry { output: 42, input: 7001 }]))
+  plan = Plan.for_jacobian(pattern, each(Scheme.all))
+  found = plan.estimate(random_point(10_000, 1), x => waves(truth, x))
+  expect found.check == :incomplete([42])
+  expect found.matrix() fails :incomplete_pattern([42])
+}
+
+test "a missed entry that's a hundredth of its neighbors is found" {
+  plan = Plan.for_jacobian(Pattern.banded(6, 0, 0), each(Scheme.all))
+  found = plan.estimate(
+    random_point(6, 1),
+    x => List.filled_by(6, i => x[i].exp() + if i == 2 { 0.01 * x[5] } else { 0.0 }),
+    Options { seed: each(0..20) },
+  )
+  expect found.check == :incomplete([2])
+}
+
+test "a Hessian's missed entry names both its outputs, and at most their neighbors" (
+  given: List<(Index, Index)>,
+  a: Index,
+  b: Index,
+  scheme: Scheme,
+) {
+  pattern = samples.square_of(given).symmetric()
+  truth = samples.square_of(given + [(a, b)]).symmetric()
+  found = Plan.for_hessian(pattern, scheme).estimate(random_point(8, 1), x => linear(truth, x))
+  if pattern.has(a, b) {
+    expect found.check == :passed
+  } else {
+    :incomplete(named) = found.check else panic("the missed entry wasn't noticed")
+    expect named.has(a) and named.has(b)
+    expect named.all(output => truth.has(output, a) or truth.has(output, b))
+  }
+}
+
+// Functions whose differences are mostly curvature or rounding, at least where the inputs are 0.
+type Awkward =
+  | square
+  | product
+  | saddle
+  | cube
+  | steep
+  | offset
+  | versine
+  | saturated
+  | coarse
+  | tiny
+  | huge
+  | constant
+
+fn awkward(kind: Awkward, a: F64, b: F64) -> F64 {
+  match kind {
+    :square => a * a + b * b
+    :product => a * b
+    :saddle => a * a - 2.0 * b * b
+    :cube => a * a * a - b * b * a
+    :steep => (50.0 * a - 30.0 * b).exp()
+    :offset => 1e6 + a.sin() + b
+    :versine => 9.81 * (1.0 - a.cos())
+    :saturated => (5.0 * a + 3.0 * b).tanh() - 1.0
+    :coarse => (1e7 + a) - 1e7
+    :tiny => 1e-200 * (a.sin() + b)
+    :huge => 1e200 * (a.sin() + b)
+    :constant => 7.0
+  }
+}
+
+test "a complete pattern passes, however awkward the function" {
+  kind = each(Awkward.all)
+  point = each(List.filled(500, 0.0), random_point(500, 4))
+  plan = Plan.for_jacobian(Pattern.banded(500, 1, 0), each(Scheme.all))
+  found = plan.estimate(point, x => List.filled_by(500, i => awkward(kind, x[i], x[max(i - 1, 0)])))
+  expect found.check == :passed
+}
+
+test "a Hessian's small output isn't blamed for the rounding in a large one" {
+  pattern = Pattern.banded(200, 1, 1)
+  found = Plan.for_hessian(pattern, each(Scheme.all)).estimate(random_point(200, 5), x => {
+    var gradient = coupled_gradient(pattern, x)
+    for output in 0..200 by 2 { gradient[output] += 1e7 }
+    gradient
+  })
+
+  expect found.check == :passed
+}
+
+test "a function that isn't a gradient fails a Hessian's check" {
+  found = Plan.for_hessian(Pattern.banded(2, 1, 1)).estimate([1.0, 2.0], x => [x[1], -x[0]])
+  expect found.check is :incomplete(_)
+}
+
+test "a faint missed entry is let off by the noise or the tolerance" {
+  plan = Plan.for_jacobian(Pattern.banded(2, 0, 0))
+  (options, expected) = each(
+    (Options {}, SpotCheck.incomplete([0])),
+    (Options { noise: 1e-9 }, SpotCheck.passed),
+    (Options { tolerance: 0.1 }, SpotCheck.passed),
+  )
+  expect plan.estimate([1.0, 1.0], x => [x[0] + 0.01 * x[1], x[1]], options).check == expected
+}
+
+test "a skipped check takes no calls, and says that it was skipped" {
+  plan = Plan.for_jacobian(Pattern.banded(9, 1, 1), check_directions: 0)
+  var calls = 0
+  found = plan.estimate(random_point(9, 1), x => {
+    calls += 1
+    waves(plan.pattern, x)
+  })
+
+  expect found.check == :skipped and calls == 4 and plan.calls() == 4
+  expect found.outputs == waves(plan.pattern, random_point(9, 1))
+}
+
+test "a long list of outputs is cut short in a message" {
+  expect "{Problem.incomplete_pattern([3, 5])}"
+    == "the pattern appears incomplete for these outputs: 3, 5"
+  expect "{Problem.incomplete_pattern(List.filled_by(25, i => i))}".ends_with("8, 9 and 15 more")
+}
