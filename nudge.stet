@@ -3,6 +3,7 @@
 
 pub module
 
+import ./src/discovery
 import ./src/grouping
 import ./src/matrix
 import ./src/pattern
@@ -19,6 +20,17 @@ pub type Matrix = matrix.Matrix
 pub type Options = plan.Options
 pub type Pattern = pattern.Pattern
 pub type Plan = plan.Plan
+pub type ProbeOptions = discovery.ProbeOptions
 pub type Problem = problem.Problem
 pub type Scheme = sampling.Scheme
 pub type SpotCheck = spot_check.SpotCheck
+
+// Probes f for its pattern. It finds the entries that show at x or close to it, but not a branch of
+// f that's only taken elsewhere. If f has those, join the patterns from several points.
+pub fn discover<E>(
+  x: [F64],
+  f: fn([F64]) -> List<F64> fails E,
+  options: ProbeOptions = ProbeOptions {},
+) -> Pattern fails E | Problem {
+  discovery.discover_pattern(x, f, options)
+}

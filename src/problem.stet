@@ -11,6 +11,7 @@ pub type Problem =
   | output_not_finite(Int)
   | bad_step(Int)                  // The input.
   | slope_not_finite(Int, Int)     // The output and the input.
+  | not_repeatable(Int)            // The output.
   | incomplete_pattern(List<Int>)  // The outputs that the spot check named.
 
 const outputs_to_print = 10
@@ -31,6 +32,8 @@ Problem is Shown {
       :bad_step(input) => "the step for input {input} doesn't move it to another finite number"
       :slope_not_finite(output, input) =>
         "the slope of output {output} along input {input} is too large for a float"
+      :not_repeatable(output) =>
+        "output {output} differs by more than the noise between two calls at one point"
       :incomplete_pattern(outputs) => {
         listed = outputs.first_items(outputs_to_print).map(output => "{output}").join(", ")
         rest = if outputs.size > outputs_to_print {

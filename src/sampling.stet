@@ -1,4 +1,5 @@
 // Chooses how far to nudge each input, and calls the user's function.
+import random
 import ./problem { Problem }
 
 // A difference is taken across `span` steps. The relative steps are the square root and the cube
@@ -29,6 +30,12 @@ pub fn choose_steps(x: [F64], given: List<F64>?, relative_step: F64) -> List<F64
   }
 
   chosen
+}
+
+// Returns between a quarter and all of each step. Its sign is kept, in case its input is at a
+// bound.
+pub fn random_shares(steps: [F64], edit rng: random.Rng) -> List<F64> {
+  steps.map(step => (0.25 + 0.75 * rng.float()) * step)
 }
 
 // Every call of the user's function goes through here, so that claims can count them.

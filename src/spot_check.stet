@@ -7,7 +7,7 @@ import random
 import ./matrix { Matrix }
 import ./pattern { Entry }
 import ./problem { Problem }
-import ./sampling { Magnitude, Scheme, evaluate }
+import ./sampling { Magnitude, Scheme, evaluate, random_shares }
 
 // A bend only samples an output's error, and its terms can happen to cancel. With this margin,
 // that raises a false alarm for about one in a million outputs that have no slope.
@@ -74,12 +74,10 @@ pub fn gather<E>(
   Evidence { mismatches, bends }
 }
 
-// Each input moves the same way as its step does, in case it's at a bound.
+// Each part is rounded to what adding it to x really changes.
 fn random_direction(x: [F64], steps: [F64], edit rng: random.Rng) -> List<F64> {
-  List.filled_by(
-    x.size,
-    input => (x[input] + (0.25 + 0.75 * rng.float()) * steps[input]) - x[input],
-  )
+  shares = random_shares(steps, edit rng)
+  List.filled_by(x.size, input => (x[input] + shares[input]) - x[input])
 }
 
 fn changes_along<E>(

@@ -1,0 +1,124 @@
+// Finds a function's pattern by probing it.
+//
+// It starts with the inputs in a few large blocks, and keeps splitting the blocks that an output
+// responds to. Blocks that share no output are nudged at once, just as a plan's inputs are.
+import random
+import ./grouping { Grouping, positions_by_key }
+import ./pattern { Entry, Pattern }
+import ./problem { Problem }
+import ./sampling { Magnitude, choose_steps, evaluate, nudged, random_shares }
+
+// Far larger than an estimate's step, so that weak dependencies aren't lost in rounding.
+const relative_step = 1e-4
+
+// Splitting in 4 takes as few calls as halving does on a band, and fewer on a dense output.
+const parts_per_block = 4
+
+pub data ProbeOptions {
+  // How far to nudge each input. A negative step nudges it downward.
+  steps: List<F64>? = none,
+  // How far the function's outputs may be from the truth. A change that this explains is ignored.
+  noise: Magnitude = 0.0,
+  seed: Int = 0,
+}
+
+// Returns the entries that show at x or close to it.
+pub fn discover_pattern<E>(
+  x: [F64],
+  f: fn([F64]) -> List<F64> fails E,
+  options: ProbeOptions = ProbeOptions {},
+) -> Pattern fails E | Problem {
+  steps = choose_steps(x, options.steps, relative_step)
+  first = f(x)
+  check_repeatable(f, x, first, options.noise)
+  probe(
+    f,
+    x,
+    steps,
+    Pattern.new(first.size, x.size, []),
+    List.filled_by(first.size, i => i),
+    options,
+  )
+}
+
+// An output that varies by itself would seem to depend on every input.
+fn check_repeatable<E>(f: fn([F64]) -> List<F64> fails E, x: [F64], first: [F64], noise: Magnitude)
+    fails E | Problem {
+  for output, second in evaluate(f, x, first.size) {
+    if differ(first[output], second, noise) { fail Problem.not_repeatable(output) }
+  }
+}
+
+fn differ(a: F64, b: F64, noise: Magnitude) -> Bool { not ((a - b).abs() <= 2.0 * noise) }
+
+// Adds what the outputs respond to. A random point nearby shows a slope that just happens to be 0
+// at x, as that of a * b is at 0. Then x itself shows a branch that the other point didn't take.
+fn probe<E>(
+  f: fn([F64]) -> List<F64> fails E,
+  x: [F64],
+  steps: [F64],
+  known: Pattern,
+  outputs: [Int],
+  options: ProbeOptions,
+) -> Pattern fails E | Problem {
+  var rng = random.new(options.seed)
+  offsets = random_shares(steps, edit rng)
+  nearby = List.filled_by(x.size, input => x[input] + offsets[input])
+  found = search(f, nearby, random_shares(steps, edit rng), known, outputs, options.noise)
+  search(f, x, random_shares(steps, edit rng), found, outputs, options.noise)
+}
+
+// Adds what the outputs respond to at one point. The steps are random so that two inputs' effects
+// don't cancel, as those of a - b would.
+fn search<E>(
+  f: fn([F64]) -> List<F64> fails E,
+  point: [F64],
+  random_steps: List<F64>,
+  known: Pattern,
+  outputs: [Int],
+  noise: Magnitude,
+) -> Pattern fails E | Problem {
+  steps = choose_steps(point, random_steps, relative_step)
+  unmoved = evaluate(f, point, known.output_count)
+
+  var width = parts_per_block
+  while width < point.size { width *= parts_per_block }
+
+  // In these entries, an input stands for a block of `width` inputs.
+  var responses = outputs.map(output => Entry { output, input: 0 })
+  while width > 1 {
+    width /= parts_per_block
+    suspects = split_blocks(responses, known, width)
+    grouping = Grouping.new(suspects, :jacobian)
+    inputs = positions_by_key(
+      List.filled_by(point.size, input => grouping.group_of[input / width]),
+      grouping.count,
+    )
+    tested = suspects.entries.group_by(entry => grouping.group_of[entry.input])
+    responses = []
+    for group, entries in tested {
+      moved = evaluate(f, nudged(point, inputs[group], steps, 1.0), unmoved.size)
+      responses.append(
+        entries.filter(entry => differ(moved[entry.output], unmoved[entry.output], noise))
+      )
+    }
+  }
+
+  Pattern.new(known.output_count, known.input_count, known.entries + responses)
+}
+
+// Returns a pattern over blocks of `width` inputs, with each part of the blocks that responded.
+// It has the known entries' blocks too. Otherwise the a and b of an a * b that's 0 could be nudged
+// together, and a third input would get the blame.
+fn split_blocks(responses: [Entry], known: Pattern, width: Int) -> Pattern fails Problem {
+  block_count = known.input_count.ceil_div(width)
+  var entries = known.entries.map(entry => Entry { ..entry, input: entry.input / width })
+  for entry in responses {
+    first = entry.input * parts_per_block
+    for input in first..min(first + parts_per_block, block_count) {
+      entries.push(Entry { ..entry, input })
+    }
+  }
+
+  Pattern.new(known.output_count, block_count, entries)
+}

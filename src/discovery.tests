@@ -1,0 +1,77 @@
+import ./samples { Index, linear, random_point, waves }
+
+test "probing finds just the true pattern" (pairs: List<(Index, Index)>, seed: u8) {
+  truth = samples.square_of(pairs)
+  expect discover_pattern(random_point(8, seed), x => waves(truth, x), ProbeOptions { seed })
+    == truth
+}
+
+test "the inputs needn't fill their last block" {
+  size = each(0..19)
+  truth = Pattern.of_rows(size, [
+    List.filled_by(size, i => i),
+    [],
+    List.filled_by(min(size, 1), _ => size - 1),
+  ])
+  expect discover_pattern(List.filled(size, 0.0), x => linear(truth, x)) == truth
+}
+
+test "a sparse pattern takes few calls, and a dense output under three for each input" {
+  (truth, most_calls) = each(
+    (Pattern.banded(2500, 1, 1), 100),
+    (samples.grid(50), 160),
+    (samples.scattered(2500, 1), 800),
+    (samples.arrowhead(250), 3 * 250),
+  )
+  var calls = 0
+  found = discover_pattern(random_point(truth.input_count, 1), x => {
+    calls += 1
+    linear(truth, x)
+  })
+
+  expect found == truth
+  expect calls <= most_calls
+}
+
+test "a slope that happens to be 0 is found, and no other input is blamed" {
+  var rng = random.new(1)
+  rows = List.filled_by(300, _ => List.filled_by(3, _ => rng.below(300)))
+  found = discover_pattern(
+    List.filled(300, 0.0),
+    x => rows.map(row => 1.0 + x[row[0]] + x[row[1]] * x[row[2]]),
+  )
+  expect found == Pattern.of_rows(300, rows)
+}
+
+test "effects that would cancel, and a very weak one, are found" {
+  found = discover_pattern(List.filled(20, 1.0), x => [x[0] - x[1], x[2] + 1e-10 * x[19]])
+  expect found == Pattern.of_rows(20, [[0, 1], [2, 19]])
+}
+
+test "a branch that ends just past the point is found" {
+  expect discover_pattern([-1e-6], x => [min(x[0], 0.0)]).has(0, 0)
+}
+
+test "a branch that's taken elsewhere needs a point of its own" {
+  here = discover_pattern([1.0, 0.0], x => [max(x[0], x[1])])
+  there = discover_pattern([0.0, 1.0], x => [max(x[0], x[1])])
+  expect here == Pattern.of_rows(2, [[0]]) and here.union(there) == Pattern.of_rows(2, [[0, 1]])
+}
+
+test "a function that varies by itself is refused, unless its noise is declared" {
+  var rng = random.new(1)
+  expect discover_pattern([1.0, 2.0], x => [x[0], x[1] + 1e-9 * rng.float()]) fails :not_repeatable(
+    1
+  )
+  found = discover_pattern([1.0, 2.0], x => [x[0], x[1] + 1e-9 * rng.float()], ProbeOptions {
+    noise: 1e-9,
+  })
+
+  expect found == Pattern.banded(2, 0, 0)
+}
+
+test "probing keeps to the side that its steps are on" {
+  expect discover_pattern([1.0], x => [(1.0 - x[0]).sqrt()]) fails :output_not_finite(0)
+  expect discover_pattern([1.0], x => [(1.0 - x[0]).sqrt()], ProbeOptions { steps: [-0.01] })
+    .has(0, 0)
+}
