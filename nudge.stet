@@ -34,3 +34,15 @@ pub fn discover<E>(
 ) -> Pattern fails E | Problem {
   discovery.discover_pattern(x, f, options)
 }
+
+// Probes just some outputs, such as those that a spot check named, and returns the pattern with
+// what they were missing.
+pub fn complete<E>(
+  pattern: Pattern,
+  outputs: [Int],
+  x: [F64],
+  f: fn([F64]) -> List<F64> fails E,
+  options: ProbeOptions = ProbeOptions {},
+) -> Pattern fails E | Problem {
+  discovery.complete_pattern(pattern, outputs, x, f, options)
+}

@@ -41,6 +41,36 @@ pub fn discover_pattern<E>(
   )
 }
 
+// Probes just the given outputs, and returns the pattern with what they were missing.
+pub fn complete_pattern<E>(
+  pattern: Pattern,
+  outputs: [Int],
+  x: [F64],
+  f: fn([F64]) -> List<F64> fails E,
+  options: ProbeOptions = ProbeOptions {},
+) -> Pattern fails E | Problem {
+  claim if succeeds {
+    every entry in pattern.entries { result.entries.has(entry) }
+  }
+
+  if x.size != pattern.input_count { fail Problem.wrong_input_count(pattern.input_count, x.size) }
+  if outputs.first_where(output => not (0 <= output < pattern.output_count)) is some(output) {
+    fail Problem.no_such_output(output)
+  }
+
+  steps = choose_steps(x, options.steps, relative_step)
+  check_repeatable(f, x, evaluate(f, x, pattern.output_count), options.noise)
+
+  // The other outputs' entries are left out, since keeping their inputs apart would cost calls.
+  wanted = Set.of(outputs)
+  known = Pattern.new(
+    pattern.output_count,
+    x.size,
+    pattern.entries.filter(entry => wanted.has(entry.output)),
+  )
+  pattern.union(probe(f, x, steps, known, outputs, options))
+}
+
 // An output that varies by itself would seem to depend on every input.
 fn check_repeatable<E>(f: fn([F64]) -> List<F64> fails E, x: [F64], first: [F64], noise: Magnitude)
     fails E | Problem {

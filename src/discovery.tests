@@ -1,3 +1,4 @@
+import ./plan { Plan }
 import ./samples { Index, linear, random_point, waves }
 
 test "probing finds just the true pattern" (pairs: List<(Index, Index)>, seed: u8) {
@@ -74,4 +75,35 @@ test "probing keeps to the side that its steps are on" {
   expect discover_pattern([1.0], x => [(1.0 - x[0]).sqrt()]) fails :output_not_finite(0)
   expect discover_pattern([1.0], x => [(1.0 - x[0]).sqrt()], ProbeOptions { steps: [-0.01] })
     .has(0, 0)
+}
+
+test "probing the outputs that a spot check names completes a pattern" (
+  given: List<(Index, Index)>,
+  missed: List<(Index, Index)>,
+  is_hessian: Bool,
+) {
+  pattern = samples.square_of(given)
+  whole = samples.square_of(given + missed)
+  truth = if is_hessian { whole.symmetric() } else { whole }
+  plan = if is_hessian { Plan.for_hessian(pattern) } else { Plan.for_jacobian(pattern) }
+  point = random_point(8, 1)
+  named = if plan.estimate(point, x => linear(truth, x)).check is :incomplete(outputs) {
+    outputs
+  } else {
+    []
+  }
+
+  expect complete_pattern(plan.pattern, named, point, x => linear(truth, x)) == truth
+}
+
+test "completing leaves the other outputs alone" {
+  truth = Pattern.banded(3, 2, 2)
+  found = complete_pattern(Pattern.banded(3, 0, 0), [1], random_point(3, 1), x => linear(truth, x))
+  expect found == Pattern.of_rows(3, [[0], [0, 1, 2], [2]])
+}
+
+test "completing refuses an output or a point that the pattern doesn't have" {
+  pattern = Pattern.banded(1, 0, 0)
+  expect complete_pattern(pattern, [1], [0.0], x => [x[0]]) fails :no_such_output(1)
+  expect complete_pattern(pattern, [0], [], x => [x[0]]) fails :wrong_input_count(1, 0)
 }

@@ -2,6 +2,7 @@
 
 pub type Problem =
   | entry_out_of_range(Int, Int)  // The output and the input.
+  | no_such_output(Int)
   | shapes_differ
   | not_square
   | wrong_input_count(Int, Int)  // How many were expected, and how many there were.
@@ -21,6 +22,7 @@ Problem is Shown {
     match self {
       :entry_out_of_range(output, input) =>
         "output {output} and input {input} aren't both inside the pattern's shape"
+      :no_such_output(output) => "the pattern has no output {output}"
       :shapes_differ => "the two patterns have different numbers of inputs or outputs"
       :not_square => "a Hessian's pattern needs as many outputs as inputs"
       :wrong_input_count(expected, found) => "expected {expected} inputs, but got {found}"
