@@ -1,5 +1,6 @@
 // Sorts inputs into groups that can be nudged at once.
 import ./pattern { Entry, Pattern }
+import ./saturation
 
 const ungrouped = -1
 
@@ -29,9 +30,21 @@ pub fn Grouping.new(pattern: Pattern, kind: Kind) -> Grouping {
   claim keeps_apart(pattern, kind, result.group_of)
 
   columns = pattern.columns()
-  in_order = group_greedily(pattern, kind, columns, List.filled(columns.size, 0))
+  var best = group_greedily(pattern, kind, columns, List.filled(columns.size, 0))
+
+  // A Jacobian needs a group for each input of its longest row.
+  longest_row = pattern.longest_row()
+  if kind is :jacobian and best.count <= longest_row { return best }
+
   busiest_first = group_greedily(pattern, kind, columns, columns.map(column => -column.size))
-  if busiest_first.count < in_order.count { busiest_first } else { in_order }
+  if busiest_first.count < best.count { best = busiest_first }
+
+  if longest_row < min(best.count, saturation.max_groups) {
+    tiled = group_greedily(pattern, kind, columns, saturation.trial_groups(pattern, columns))
+    if tiled.count < best.count { best = tiled }
+  }
+
+  best
 }
 
 // Returns the entry whose difference gives this entry's slope. In a Hessian, an entry and its

@@ -26,3 +26,18 @@ test "no inputs need no groups" {
 test "symmetry lets a Hessian's inputs share an output that depends on everything" {
   expect Grouping.new(samples.arrowhead(10_000), :hessian).count == 2
 }
+
+test "a mesh and a scattered pattern take fewer groups than the 7 and 6 of their own order" {
+  expect Grouping.new(samples.grid(40), each(Kind.all)).count <= 6
+  expect Grouping.new(samples.scattered(10_000, 1), :jacobian).count <= 5
+}
+
+test "a pattern may need more groups than the trial ones" {
+  // Each pair of inputs shares an output, though no output has more than two.
+  var rows = List<List<Int>>()
+  for a in 0..70 {
+    for b in 0..a { rows.push([a, b]) }
+  }
+
+  expect Grouping.new(Pattern.of_rows(70, rows), :jacobian).count == 70
+}

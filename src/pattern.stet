@@ -86,6 +86,14 @@ pub fn Pattern.row_starts(self) -> List<Int> {
   starts
 }
 
+// Returns the most inputs that any one output depends on.
+pub fn Pattern.longest_row(self) -> Int {
+  starts = @row_starts()
+  var longest = 0
+  for output in 0..@output_count { longest = max(longest, starts[output + 1] - starts[output]) }
+  longest
+}
+
 // Lists, for each input, the outputs that depend on it.
 pub fn Pattern.columns(self) -> List<List<Int>> {
   claim result.size == @input_count
