@@ -25,6 +25,29 @@ pub type Problem = problem.Problem
 pub type Scheme = sampling.Scheme
 pub type SpotCheck = spot_check.SpotCheck
 
+// Finds the Jacobian of f at x, and returns it with a plan that other points can reuse. With no
+// pattern, it first probes for one. To choose settings, use Plan.for_jacobian and Plan.estimate.
+pub fn jacobian<E>(
+  x: [F64],
+  f: fn([F64]) -> List<F64> fails E,
+  take pattern: Pattern? = none,
+) -> (Plan, Estimate) fails E | Problem {
+  planned = Plan.for_jacobian(pattern else discover(x, f))
+  estimate = planned.estimate(x, f)
+  (planned, estimate)
+}
+
+// Does the same for the Hessian of the function whose gradient is given.
+pub fn hessian<E>(
+  x: [F64],
+  gradient: fn([F64]) -> List<F64> fails E,
+  take pattern: Pattern? = none,
+) -> (Plan, Estimate) fails E | Problem {
+  planned = Plan.for_hessian(pattern else discover(x, gradient))
+  estimate = planned.estimate(x, gradient)
+  (planned, estimate)
+}
+
 // Probes f for its pattern. It finds the entries that show at x or close to it, but not a branch of
 // f that's only taken elsewhere. If f has those, join the patterns from several points.
 pub fn discover<E>(

@@ -1,0 +1,55 @@
+fn neighbor_products(x: [F64]) -> List<F64> { List.filled_by(x.size - 1, i => x[i] * x[i + 1]) }
+
+// The gradient of Rosenbrock's function, the sum of 100 (x[i + 1] - x[i]^2)^2 + (1 - x[i])^2.
+fn rosenbrock_gradient(x: [F64]) -> List<F64> {
+  var gradient = List.filled(x.size, 0.0)
+  for i in 0..x.size - 1 {
+    gap = x[i + 1] - x[i] * x[i]
+    gradient[i] += -400.0 * x[i] * gap - 2.0 * (1.0 - x[i])
+    gradient[i + 1] += 200.0 * gap
+  }
+
+  gradient
+}
+
+test "a Jacobian needs only a function and a point, and its plan can be reused" {
+  (found, estimate) = jacobian([1.0, 2.0, 3.0, 4.0], neighbor_products)
+  expect found.groups == [[0, 2], [1, 3]] and found.calls() == 7
+  expect estimate.check == :passed
+  expect estimate.matrix().get(1, 2).is_near(2.0, 1e-6)
+  expect found.estimate([5.0, 6.0, 7.0, 8.0], neighbor_products)
+    .matrix()
+    .get(1, 2)
+    .is_near(6.0, 1e-6)
+}
+
+test "a pattern that's given isn't probed for" {
+  var calls = 0
+  (found, estimate) = jacobian(
+    [1.0, 2.0, 3.0],
+    x => {
+      calls += 1
+      neighbor_products(x)
+    },
+    Pattern.of_rows(3, [[0, 1], [2]]),
+  )
+
+  expect calls == found.calls()
+  expect estimate.check == :incomplete([1])
+}
+
+test "Rosenbrock's Hessian at its minimum is the textbook's" {
+  given = each(none, some(Pattern.banded(100, 1, 0)))
+  (found, estimate) = hessian(List.filled(100, 1.0), rosenbrock_gradient, given)
+  expect found.groups.size == 3
+  expect found.pattern.entries == Pattern.banded(100, 1, 1).entries
+
+  slopes = estimate.matrix()
+  for (output, input, exact) in [(0, 0, 802.0), (50, 50, 1002.0), (99, 99, 200.0), (7, 8, -400.0)] {
+    expect slopes.get(output, input).is_near(exact, 1e-4)
+  }
+}
+
+test "a gradient needs an output for each input" {
+  expect hessian([1.0, 2.0, 3.0], neighbor_products) fails :not_square
+}
