@@ -1,0 +1,55 @@
+// Runs the package on a hundred times as many inputs as the spec speaks of, and prints the times.
+import nudge { Pattern, Plan }
+
+const size = 1_000_000
+
+// The gradient of the sum of exp(x[i] - x[i + 1]), so each of its slopes is known.
+fn gradient(x: [F64]) -> List<F64> {
+  var outputs = List.filled(x.size, 0.0)
+  for i in 0..x.size - 1 {
+    pull = (x[i] - x[i + 1]).exp()
+    outputs[i] += pull
+    outputs[i + 1] -= pull
+  }
+
+  outputs
+}
+
+fn check_plan(plan: Plan, point: [F64]) {
+  start = Clock.monotonic()
+  var calls = 0
+  estimate = plan.estimate(point, x => {
+    calls += 1
+    gradient(x)
+  })
+
+  Console.print("{plan.kind}: {calls} calls in {Clock.monotonic() - start}")
+  if calls != 8 or plan.calls() != 8 { panic("a band of three should take 8 calls") }
+
+  slopes = estimate.matrix()
+  for i in 0..size - 1 {
+    exact = -(point[i] - point[i + 1]).exp()
+    if not (slopes.get(i, i + 1).is_near(exact, 1e-6)
+        and slopes.get(i + 1, i).is_near(exact, 1e-6)) {
+      panic("a slope between {i} and the next is wrong")
+    }
+  }
+}
+
+fn main() {
+  point = List.filled_by(size, i => F64(i).sin())
+  start = Clock.monotonic()
+  var calls = 0
+  pattern = nudge.discover(point, x => {
+    calls += 1
+    gradient(x)
+  })
+
+  Console.print("probing: {calls} calls in {Clock.monotonic() - start}")
+  if pattern.entries != Pattern.banded(size, 1, 1).entries {
+    panic("probing found the wrong pattern")
+  }
+
+  check_plan(Plan.for_jacobian(pattern), point)
+  check_plan(Plan.for_hessian(pattern), point)
+}
