@@ -66,6 +66,7 @@ pub fn Plan.for_jacobian(
   check_directions: Size = default_check_directions,
 ) -> Plan {
   claim identical(result.pattern.entries, old pattern.entries)
+  claim result.sources == old pattern.entries
 
   // No two inputs in a group affect the same output.
   claim every group in result.groups {
@@ -87,6 +88,14 @@ pub fn Plan.for_hessian(
   check_directions: Size = default_check_directions,
 ) -> Plan fails Problem {
   claim fails == (pattern.output_count != pattern.input_count)
+
+  // It has the given entries and their mirror images.
+  claim if succeeds {
+    every entry: Entry {
+      result.pattern.entries.has(entry)
+        == (pattern.entries.has(entry) or pattern.entries.has(entry.flipped()))
+    }
+  }
 
   // No other input of the group affects the output that an entry is read from.
   claim if succeeds {
@@ -177,10 +186,15 @@ fn Plan.recover<E>(
 
   claim if succeeds { result.pattern.entries == @pattern.entries }
 
+  // The groups are read in turn, once each.
+  claim before Plan.read_group(_, group) { group == Plan.read_group.calls.size }
+  claim if succeeds { Plan.read_group.calls.size == @groups.size }
+
   // An entry that no group revealed would stay a NaN, which a matrix refuses.
   var slopes = List.filled(@pattern.entries.size, F64.nan())
   for group, inputs in @groups {
     invariant evaluate.calls.size == group * @scheme.calls_per_group
+    invariant Plan.read_group.calls.size == group
     invariant slopes.size == @pattern.entries.size
 
     ahead = evaluate(f, nudged(x, inputs, steps, 1.0), outputs.size)
@@ -205,7 +219,36 @@ fn Plan.read_group(
   steps: [F64],
   edit slopes: [F64],
 ) {
-  for at in @revealed[group] {
+  proved require group < @groups.size and slopes.size == @sources.size
+
+  // A slope is set by the one group that nudges its source's input, and left alone by all others.
+  claim every at, source in @sources {
+    identical(
+      slopes[at],
+      if @groups[group].has(source.input) {
+        (ahead[source.output] - behind[source.output]) / (@scheme.span * steps[source.input])
+      } else {
+        (old slopes)[at]
+      },
+    )
+  }
+
+  prove every at, source in @sources {
+    @groups[group].has(source.input) == @revealed[group].has(at)
+  }
+
+  for done, at in @revealed[group] {
+    invariant every other, source in @sources {
+      identical(
+        slopes[other],
+        if @revealed[group][..done].has(other) {
+          (ahead[source.output] - behind[source.output]) / (@scheme.span * steps[source.input])
+        } else {
+          (old slopes)[other]
+        },
+      )
+    }
+
     source = @sources[at]
     change = ahead[source.output] - behind[source.output]
     slopes[at] = change / (@scheme.span * steps[source.input])
