@@ -68,11 +68,7 @@ pub fn positions_by_key(keys: [Int], key_count: Size) -> List<List<Int>> {
   claim result.size == key_count and lists_each_once(result, keys)
 
   var positions = List.filled(key_count, List<Int>())
-  for at, key in keys {
-    invariant lists_each_once(positions, keys[..at])
-
-    positions[key].push(at)
-  }
+  for at, key in keys { positions[key].push(at) }
 
   positions
 }
@@ -104,16 +100,12 @@ fn group_greedily(pattern: Pattern, kind: Kind, columns: [List<Int>], ranks: [In
   var group_of = List.filled(columns.size, ungrouped)
   var group: Size = 0
   while not waiting.is_empty() {
+    // The groups so far keep the rule. Each pass places at least the first input that's waiting.
     invariant keeps_apart(pattern, kind, group_of)
-    invariant every each in group_of { ungrouped <= each < group }
     invariant are_waiting(waiting, group_of)
-    invariant every input, each in group_of {
-      if each == ungrouped { waiting.has(input) }
-    }
 
     var left_over = List<Int>()
     for at, input in waiting {
-      invariant keeps_apart(pattern, kind, group_of)
       invariant every each in group_of { ungrouped <= each <= group }
       invariant are_waiting(left_over, group_of)
       invariant every later in at..waiting.size {

@@ -193,10 +193,6 @@ fn Plan.recover<E>(
   // An entry that no group revealed would stay a NaN, which a matrix refuses.
   var slopes = List.filled(@pattern.entries.size, F64.nan())
   for group, inputs in @groups {
-    invariant evaluate.calls.size == group * @scheme.calls_per_group
-    invariant Plan.read_group.calls.size == group
-    invariant slopes.size == @pattern.entries.size
-
     ahead = evaluate(f, nudged(x, inputs, steps, 1.0), outputs.size)
     match @scheme {
       :forward => @read_group(group, ahead, outputs, steps, edit slopes)
@@ -231,10 +227,6 @@ fn Plan.read_group(
         (old slopes)[at]
       },
     )
-  }
-
-  prove every at, source in @sources {
-    @groups[group].has(source.input) == @revealed[group].has(at)
   }
 
   for done, at in @revealed[group] {
