@@ -36,16 +36,14 @@ Problem is Shown {
         "the slope of output {output} along input {input} is too large for a float"
       :not_repeatable(output) =>
         "output {output} differs by more than the noise between two calls at one point"
-      :incomplete_pattern(outputs) => {
-        listed = outputs.first_items(outputs_to_print).map(output => "{output}").join(", ")
-        rest = if outputs.size > outputs_to_print {
-          " and {outputs.size - outputs_to_print} more"
-        } else {
-          ""
-        }
-
-        "the pattern appears incomplete for these outputs: {listed}{rest}"
-      }
+      :incomplete_pattern(outputs) => describe_incomplete(outputs)
     }
   }
+}
+
+pub fn describe_incomplete(outputs: [Int]) -> Text {
+  listed = outputs.first_items(outputs_to_print).map(output => "{output}").join(", ")
+  unlisted = outputs.size - outputs_to_print
+  rest = if unlisted > 0 { " and {unlisted} more" } else { "" }
+  "the pattern appears incomplete for these outputs: {listed}{rest}"
 }

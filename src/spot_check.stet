@@ -6,7 +6,7 @@
 import random
 import ./matrix { Matrix }
 import ./pattern { Entry }
-import ./problem { Problem }
+import ./problem { Problem, describe_incomplete }
 import ./sampling { Magnitude, Scheme, evaluate, random_shares }
 
 // A bend only samples an output's error, and its terms can happen to cancel. With this margin,
@@ -22,6 +22,16 @@ const noise_margin = 8.0
 
 // If it's incomplete, it names the outputs whose patterns appear so, in increasing order.
 pub type SpotCheck = passed | incomplete(List<Int>) | skipped
+
+pub SpotCheck is Shown {
+  fn text(self) -> Text {
+    match self {
+      :passed => "passed"
+      :incomplete(outputs) => describe_incomplete(outputs)
+      :skipped => "skipped"
+    }
+  }
+}
 
 // The worst that was seen of each output, over all directions.
 pub type Evidence {

@@ -138,3 +138,6 @@ test "a long list of outputs is cut short in a message" {
     == "the pattern appears incomplete for these outputs: 3, 5"
   expect "{Problem.incomplete_pattern(List.filled_by(25, i => i))}".ends_with("8, 9 and 15 more")
 }
+
+expect "{SpotCheck.passed}, {SpotCheck.skipped}" == "passed, skipped"
+expect "{SpotCheck.incomplete([4])}" == "the pattern appears incomplete for these outputs: 4"
