@@ -30,7 +30,7 @@ pub type SpotCheck = spot_check.SpotCheck
 pub fn jacobian<E>(
   x: [F64],
   f: fn([F64]) -> List<F64> fails E,
-  take pattern: Pattern? = none,
+  pattern: Pattern? = none,
 ) -> (Plan, Estimate) fails E | Problem {
   planned = Plan.for_jacobian(pattern else discover(x, f))
   estimate = planned.estimate(x, f)
@@ -41,7 +41,7 @@ pub fn jacobian<E>(
 pub fn hessian<E>(
   x: [F64],
   gradient: fn([F64]) -> List<F64> fails E,
-  take pattern: Pattern? = none,
+  pattern: Pattern? = none,
 ) -> (Plan, Estimate) fails E | Problem {
   planned = Plan.for_hessian(pattern else discover(x, gradient))
   estimate = planned.estimate(x, gradient)

@@ -61,17 +61,17 @@ pub fn Estimate.matrix(self) -> read Matrix fails Problem {
 }
 
 pub fn Plan.for_jacobian(
-  take pattern: Pattern,
+  pattern: Pattern,
   scheme: Scheme = :forward,
   check_directions: Size = default_check_directions,
 ) -> Plan {
-  claim identical(result.pattern.entries, old pattern.entries)
-  claim result.sources == old pattern.entries
+  claim identical(result.pattern.entries, pattern.entries)
+  claim result.sources == pattern.entries
 
   // No two inputs in a group affect the same output.
   claim every group in result.groups {
-    every a in old pattern.entries {
-      every b in old pattern.entries {
+    every a in pattern.entries {
+      every b in pattern.entries {
         if a.output == b.output and group.has(a.input) and group.has(b.input) { a.input == b.input }
       }
     }
