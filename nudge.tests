@@ -53,3 +53,37 @@ test "Rosenbrock's Hessian at its minimum is the textbook's" {
 test "a gradient needs an output for each input" {
   expect hessian([1.0, 2.0, 3.0], neighbor_products) fails :not_square
 }
+
+test "no input moves by more than two steps, or backward unless the scheme is central" (
+  scheme: Scheme,
+  seed: u8,
+) {
+  point: List<F64> = [1.0, -2.0, 0.0]
+  steps: List<F64> = [0.5, -0.25, 0.125]
+  var visited = List<List<F64>>()
+  found = discover(
+    point,
+    x => {
+      visited.push(x)
+      neighbor_products(x)
+    },
+    ProbeOptions { steps, seed },
+  )
+
+  _ = Plan.for_jacobian(found, scheme)
+    .estimate(
+      point,
+      x => {
+        visited.push(x)
+        neighbor_products(x)
+      },
+      Options { steps, seed },
+    )
+
+  least = if scheme is :central { -1.0 } else { 0.0 }
+  for x in visited {
+    for input in 0..3 {
+      expect least <= (x[input] - point[input]) / steps[input] <= 2.0
+    }
+  }
+}
