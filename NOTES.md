@@ -12,3 +12,13 @@
 5. A failed spot check names the outputs whose patterns appear incomplete, and I can't use that matrix by accident.
 6. A pattern holds just the entries that I gave it. Probing finds each input that has a visible slope at my point.
 7. I never get a matrix with a NaN or an infinity in it. I'm told which input or output was at fault.
+
+## Other rules
+- A bad point or step is refused before the function is called. A step is bad if it's too small to change its input, or would overflow it.
+- An output that isn't finite at any point that's tried ends the estimate or the probing, even if the pattern gives it no entries.
+- Probing refuses a function whose outputs at one point differ by more than twice the declared noise, since they'd seem to depend on everything.
+- The same function, point and options give the same answer. The random numbers come only from the seed, which is 0 unless it's given.
+- A Hessian's matrix has both triangles. Its diagonal isn't added to the pattern for you.
+- An input that no output depends on is still nudged, with the first group.
+- `Matrix.get` outside the matrix's shape, a product with a vector of the wrong size, and a negative size, tolerance or noise are the caller's mistakes, and panic.
+- The message for an incomplete pattern lists its first ten outputs. The failure itself holds them all.
