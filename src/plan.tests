@@ -52,8 +52,42 @@ test "a function may have more or fewer outputs than inputs" {
 fn one_by_one() -> Plan { Plan.for_jacobian(Pattern.banded(1, 0, 0)) }
 
 test "a step grows with its input" {
-  found = one_by_one().estimate([1e20], x => [x[0] * x[0]])
-  expect found.matrix().get(0, 0).is_near(2e20, 1e13)
+  value = each(1e20, -1e20)
+  found = one_by_one().estimate([value], x => [x[0] * x[0]])
+  expect found.matrix().get(0, 0).is_near(2.0 * value, 1e13)
+}
+
+test "rounding a nudged input doesn't spoil its slope" {
+  steps: List<F64>? = each(none, [3e-16])
+  expect one_by_one().estimate([1.1], x => [x[0]], Options { steps }).matrix().values == [1.0]
+}
+
+test "an estimate nudges each group in turn by its steps, and nothing else" {
+  scheme = each(Scheme.all)
+  var visited = List<List<F64>>()
+  plan = Plan.for_jacobian(Pattern.of_rows(3, [[0, 1], [1, 2]]), scheme, check_directions: 0)
+  _ = plan.estimate([0.0, -1000.0, 2.0], x => {
+    visited.push(x)
+    [x[0] + x[1], x[1] + x[2]]
+  })
+
+  // Each row has how many of each input's default steps a call is from the point.
+  unit = if scheme is :forward { 1.49e-8 } else { 6.055e-6 }
+  moves = visited.map(
+    x => [x[0], (x[1] + 1000.0) / 1000.0, (x[2] - 2.0) / 2.0].map(
+      share => (share / unit).round_to(2)
+    )
+  )
+  expect moves == match scheme {
+    :forward => [[0.0, 0.0, 0.0], [1.0, 0.0, 1.0], [0.0, 1.0, 0.0]]
+    :central => [
+      [0.0, 0.0, 0.0],
+      [1.0, 0.0, 1.0],
+      [-1.0, 0.0, -1.0],
+      [0.0, 1.0, 0.0],
+      [0.0, -1.0, 0.0],
+    ]
+  }
 }
 
 test "forward steps keep to one side of a bound" {
@@ -85,6 +119,7 @@ test "a bad point or step is refused before any call" {
 
 test "a bad answer from the function is refused" {
   expect one_by_one().estimate([1.0], _ => [1.0, 2.0]) fails :wrong_output_count(1, 2)
+  expect one_by_one().estimate([1.0], _ => []) fails :wrong_output_count(1, 0)
   expect one_by_one().estimate([0.0], x => [1.0 / x[0]]) fails :output_not_finite(0)
   expect one_by_one().estimate([0.0], x => [x[0].sign() * 1e305]) fails :slope_not_finite(0, 0)
 }
