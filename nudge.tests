@@ -1,3 +1,5 @@
+import random
+
 fn neighbor_products(x: [F64]) -> List<F64> { List.filled_by(x.size - 1, i => x[i] * x[i + 1]) }
 
 // The gradient of Rosenbrock's function, the sum of 100 (x[i + 1] - x[i]^2)^2 + (1 - x[i])^2.
@@ -36,6 +38,19 @@ test "a pattern that's given isn't probed for" {
 
   expect calls == found.calls()
   expect estimate.check == :incomplete([1])
+}
+
+test "nor is a Hessian's, even if it lacks an entry" {
+  (given, is_complete) = each((Pattern.banded(5, 1, 0), true), (Pattern.banded(5, 0, 0), false))
+  var calls = 0
+  (found, estimate) = hessian(List.filled(5, 1.0), x => {
+    calls += 1
+    rosenbrock_gradient(x)
+  }, given)
+
+  expect calls == found.calls()
+  expect found.pattern.entries == given.symmetric().entries
+  expect (estimate.check == :passed) == is_complete
 }
 
 test "Rosenbrock's Hessian at its minimum is the textbook's" {
@@ -86,4 +101,59 @@ test "no input moves by more than two steps, or backward unless the scheme is ce
       expect least <= (x[input] - point[input]) / steps[input] <= 2.0
     }
   }
+}
+
+type Operation = estimating | discovering | completing
+
+// Returns the points at which an operation calls the function.
+fn points_visited(operation: Operation, steps: List<F64>?, seed: Int) -> List<List<F64>> {
+  point: List<F64> = [1.0, -2.0, 0.0]
+  guess = Pattern.of_rows(3, [[0], [1, 2]])
+  var visited = List<List<F64>>()
+  match operation {
+    :estimating => _ = Plan.for_jacobian(guess)
+      .estimate(point, x => recorded(x, edit visited), Options { steps, seed })
+    :discovering =>
+      _ = discover(point, x => recorded(x, edit visited), ProbeOptions { steps, seed })
+    :completing =>
+      _ = complete(guess, [0], point, x => recorded(x, edit visited), ProbeOptions { steps, seed })
+  }
+
+  visited
+}
+
+fn recorded(x: [F64], edit visited: List<List<F64>>) -> List<F64> {
+  visited.push(x)
+  neighbor_products(x)
+}
+
+test "the same seed tries the same points, and another seed tries others" (seed: u8) {
+  for operation in Operation.all {
+    visited = points_visited(operation, none, seed)
+    expect points_visited(operation, none, seed) == visited
+    expect points_visited(operation, none, Int(seed) + 1) != visited
+  }
+}
+
+expect Options {}.seed == 0 and ProbeOptions {}.seed == 0
+
+test "each operation keeps within the steps that it's given" (seed: u8) {
+  for operation in Operation.all {
+    for x in points_visited(operation, [-1e-10, -1e-10, 1e-10], seed) {
+      expect [1.0 - x[0], -2.0 - x[1], x[2]].all(move => 0.0 <= move <= 2e-10)
+    }
+  }
+}
+
+test "completing refuses a function that varies by itself, unless its noise is declared" {
+  var rng = random.new(1)
+  guess = Pattern.of_rows(3, [[0], []])
+  point: List<F64> = [1.0, 2.0, 3.0]
+  expect complete(guess, [1], point, x => [x[0], x[1] + 1e-9 * rng.float()]) fails :not_repeatable(
+    1
+  )
+
+  noisy = ProbeOptions { noise: 1e-9 }
+  expect complete(guess, [1], point, x => [x[0], x[1] + 1e-9 * rng.float()], noisy)
+    == Pattern.of_rows(3, [[0], [1]])
 }

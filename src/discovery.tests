@@ -71,6 +71,31 @@ test "a function that varies by itself is refused, unless its noise is declared"
   expect found == Pattern.banded(2, 0, 0)
 }
 
+test "two calls at one point may differ by twice the noise, and no more" {
+  var calls = 0
+  expect discover_pattern([1.0], _ => flickering(edit calls), ProbeOptions { noise: 0.5 })
+    == Pattern.of_rows(1, [[]])
+  expect discover_pattern([1.0], _ => flickering(edit calls), ProbeOptions {
+    noise: 0.499,
+  }) fails :not_repeatable(0)
+}
+
+// Returns 1 and 0 by turns.
+fn flickering(edit calls: Int) -> List<F64> {
+  calls += 1
+  [F64(calls % 2)]
+}
+
+test "probing nudges an input by about a ten-thousandth of its size" {
+  var farthest = 0.0
+  _ = discover_pattern([-100.0], x => {
+    farthest = max(farthest, x[0] + 100.0)
+    [x[0]]
+  })
+
+  expect 0.005 <= farthest <= 0.02
+}
+
 test "probing keeps to the side that its steps are on" {
   expect discover_pattern([1.0], x => [(1.0 - x[0]).sqrt()]) fails :output_not_finite(0)
   expect discover_pattern([1.0], x => [(1.0 - x[0]).sqrt()], ProbeOptions { steps: [-0.01] })
@@ -102,8 +127,22 @@ test "completing leaves the other outputs alone" {
   expect found == Pattern.of_rows(3, [[0], [0, 1, 2], [2]])
 }
 
+test "completing doesn't pay for an output that it wasn't asked about" {
+  truth = samples.arrowhead(256)
+  guess = Pattern.new(256, 256, truth.entries.filter(entry => entry.output != 3))
+  var calls = 0
+  found = complete_pattern(guess, [3], random_point(256, 1), x => {
+    calls += 1
+    linear(truth, x)
+  })
+
+  expect found == truth
+  expect calls <= 64
+}
+
 test "completing refuses an output or a point that the pattern doesn't have" {
   pattern = Pattern.banded(1, 0, 0)
   expect complete_pattern(pattern, [1], [0.0], x => [x[0]]) fails :no_such_output(1)
+  expect complete_pattern(pattern, [-1], [0.0], x => [x[0]]) fails :no_such_output(-1)
   expect complete_pattern(pattern, [0], [], x => [x[0]]) fails :wrong_input_count(1, 0)
 }

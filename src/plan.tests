@@ -182,3 +182,19 @@ test "a curved function's Hessian is accurate and exactly symmetric" {
 test "a Hessian's pattern has to be square" {
   expect Plan.for_hessian(Pattern.of_rows(2, [[0]])) fails :not_square
 }
+
+test "a plan tries as many directions as it was asked to, and announces their calls" {
+  (scheme, directions) = (each(Scheme.all), each(0, 1, 5))
+  band = Pattern.banded(8, 1, 1)
+  plan =
+    each(Plan.for_jacobian(band, scheme, directions), Plan.for_hessian(band, scheme, directions))
+  var calls = 0
+  found = plan.estimate(whole_point, x => {
+    calls += 1
+    linear(band, x)
+  })
+
+  expect calls == if scheme is :forward { 4 + 2 * directions } else { 7 + 3 * directions }
+  expect plan.calls() == calls
+  expect found.check == if directions == 0 { :skipped } else { :passed }
+}
