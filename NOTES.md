@@ -14,7 +14,7 @@
 7. I never get a matrix with a NaN or an infinity in it. I'm told which input or output was at fault.
 
 ## Other rules
-- A bad point or step is refused before the function is called. A step is bad if it's too small to change its input, or would overflow it.
+- A bad point or step is refused before the function is called. A step is bad if it's too small to change its input, or if two of them would overflow it. Probing takes a random share of each step, as little as a quarter, from the point and from one close by, and refuses the step if such a share is bad.
 - An output that isn't finite at any point that's tried ends the estimate or the probing, even if the pattern gives it no entries.
 - Probing refuses a function whose outputs at one point differ by more than twice the declared noise, since they'd seem to depend on everything.
 - The same function, point and options give the same answer. The random numbers come only from the seed, which is 0 unless it's given.

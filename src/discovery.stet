@@ -22,23 +22,20 @@ pub data ProbeOptions {
   seed: Int = 0,
 }
 
+// A point to search at, and how far to nudge each input from there.
+data Site { point: List<F64>, steps: List<F64> }
+
 // Returns the entries that show at x or close to it.
 pub fn discover_pattern<E>(
   x: [F64],
   f: fn([F64]) -> List<F64> fails E,
   options: ProbeOptions = ProbeOptions {},
 ) -> Pattern fails E | Problem {
-  steps = choose_steps(x, options.steps, relative_step)
-  first = f(x)
+  sites = choose_sites(x, options)
+  first = evaluate(f, x, none)
   check_repeatable(f, x, first, options.noise)
-  probe(
-    f,
-    x,
-    steps,
-    Pattern.new(first.size, x.size, []),
-    List.filled_by(first.size, i => i),
-    options,
-  )
+  outputs = List.filled_by(first.size, output => output)
+  probe(f, sites, Pattern.new(first.size, x.size, []), outputs, options.noise)
 }
 
 // Probes just the given outputs, and returns the pattern with what they were missing.
@@ -58,7 +55,7 @@ pub fn complete_pattern<E>(
     fail Problem.no_such_output(output)
   }
 
-  steps = choose_steps(x, options.steps, relative_step)
+  sites = choose_sites(x, options)
   check_repeatable(f, x, evaluate(f, x, pattern.output_count), options.noise)
 
   // The other outputs' entries are left out, since keeping their inputs apart would cost calls.
@@ -68,7 +65,7 @@ pub fn complete_pattern<E>(
     x.size,
     pattern.entries.filter(entry => wanted.has(entry.output)),
   )
-  pattern.union(probe(f, x, steps, known, outputs, options))
+  pattern.union(probe(f, sites, known, outputs, options.noise))
 }
 
 // An output that varies by itself would seem to depend on every input.
@@ -81,34 +78,44 @@ fn check_repeatable<E>(f: fn([F64]) -> List<F64> fails E, x: [F64], first: [F64]
 
 fn differ(a: F64, b: F64, noise: Magnitude) -> Bool { not ((a - b).abs() <= 2.0 * noise) }
 
-// Adds what the outputs respond to. A random point nearby shows a slope that just happens to be 0
-// at x, as that of a * b is at 0. Then x itself shows a branch that the other point didn't take.
-fn probe<E>(
-  f: fn([F64]) -> List<F64> fails E,
-  x: [F64],
-  steps: [F64],
-  known: Pattern,
-  outputs: [Int],
-  options: ProbeOptions,
-) -> Pattern fails E | Problem {
+// A random point nearby shows a slope that just happens to be 0 at x, as that of a * b is at 0.
+// Then x itself shows a branch that the other point didn't take.
+//
+// A share of a step can be bad though the step isn't, so they're all chosen before f is called.
+fn choose_sites(x: [F64], options: ProbeOptions) -> List<Site> fails Problem {
+  steps = choose_steps(x, options.steps, relative_step)
   var rng = random.new(options.seed)
   offsets = random_shares(steps, edit rng)
   nearby = List.filled_by(x.size, input => x[input] + offsets[input])
-  found = search(f, nearby, random_shares(steps, edit rng), known, outputs, options.noise)
-  search(f, x, random_shares(steps, edit rng), found, outputs, options.noise)
+  [site_at(nearby, steps, edit rng), site_at(x, steps, edit rng)]
 }
 
-// Adds what the outputs respond to at one point. The steps are random so that two inputs' effects
-// don't cancel, as those of a - b would.
+// The steps are random so that two inputs' effects don't cancel, as those of a - b would.
+fn site_at(point: [F64], whole_steps: [F64], edit rng: random.Rng) -> Site fails Problem {
+  Site { point, steps: choose_steps(point, random_shares(whole_steps, edit rng), relative_step) }
+}
+
+// Adds what the outputs respond to at any of the sites.
+fn probe<E>(
+  f: fn([F64]) -> List<F64> fails E,
+  sites: [Site],
+  take known: Pattern,
+  outputs: [Int],
+  noise: Magnitude,
+) -> Pattern fails E | Problem {
+  for site in sites { known = search(f, site, known, outputs, noise) }
+  known
+}
+
+// Adds what the outputs respond to at one site.
 fn search<E>(
   f: fn([F64]) -> List<F64> fails E,
-  point: [F64],
-  random_steps: List<F64>,
+  site: Site,
   known: Pattern,
   outputs: [Int],
   noise: Magnitude,
 ) -> Pattern fails E | Problem {
-  steps = choose_steps(point, random_steps, relative_step)
+  Site { point, steps } = site
   unmoved = evaluate(f, point, known.output_count)
 
   var width = parts_per_block

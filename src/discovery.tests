@@ -146,3 +146,40 @@ test "completing refuses an output or a point that the pattern doesn't have" {
   expect complete_pattern(pattern, [-1], [0.0], x => [x[0]]) fails :no_such_output(-1)
   expect complete_pattern(pattern, [0], [], x => [x[0]]) fails :wrong_input_count(1, 0)
 }
+
+test "probing refuses a bad point or step before any call" {
+  (value, step, expected): (F64, F64, Problem) = each(
+    (F64.nan(), 1.0, :input_not_finite(0)),
+    (1.0, 1e-30, :bad_step(0)),
+    // This moves its input, but the share of it that's drawn for input 2 doesn't.
+    (1.0, 2.3e-16, :bad_step(2)),
+    // Two of these fit after the point itself, but not after the one close by.
+    (1e308, 3.95e307, :bad_step(0)),
+  )
+  (point, options) = (List.filled(8, value), ProbeOptions { steps: List.filled(8, step) })
+  _ = each(
+    discover_pattern(point, _ => panic("the function was called"), options),
+    complete_pattern(Pattern.banded(8, 0, 0), [0], point, _ => panic("it was called"), options),
+  ) catch problem {
+    expect problem == expected
+    return
+  }
+
+  expect false
+}
+
+test "an output that isn't finite ends the probing, whichever call returns it" {
+  var total = 0
+  _ = discover_pattern([1.0, 2.0], x => {
+    total += 1
+    [x[0], 0.0]
+  })
+
+  for bad_call in 1..=total {
+    var calls = 0
+    expect discover_pattern([1.0, 2.0], x => {
+      calls += 1
+      [x[0], if calls == bad_call { F64.nan() } else { 0.0 }]
+    }) fails :output_not_finite(1)
+  }
+}

@@ -38,13 +38,20 @@ pub fn random_shares(steps: [F64], edit rng: random.Rng) -> List<F64> {
   steps.map(step => (0.25 + 0.75 * rng.float()) * step)
 }
 
-// Every call of the user's function goes through here, so that claims can count them.
-pub fn evaluate<E>(f: fn([F64]) -> List<F64> fails E, point: [F64], output_count: Size) -> List<F64>
-    fails E | Problem {
-  claim if succeeds { result.size == output_count }
+// Every call of the user's function goes through here, so that claims can count them. The number
+// of outputs is none if it isn't known yet.
+pub fn evaluate<E>(
+  f: fn([F64]) -> List<F64> fails E,
+  point: [F64],
+  output_count: Size?,
+) -> List<F64> fails E | Problem {
+  claim if succeeds and output_count is some(expected) { result.size == expected }
 
   outputs = f(point)
-  if outputs.size != output_count { fail Problem.wrong_output_count(output_count, outputs.size) }
+  if output_count is some(expected) and outputs.size != expected {
+    fail Problem.wrong_output_count(expected, outputs.size)
+  }
+
   if outputs.find_where(value => not value.is_finite()) is some(output) {
     fail Problem.output_not_finite(output)
   }
