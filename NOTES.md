@@ -17,6 +17,7 @@
 - A bad point or step is refused before the function is called. A step is bad if it's too small to change its input, or if two of them would overflow it. Probing takes a random share of each step, as little as a quarter, from the point and from one close by, and refuses the step if such a share is bad.
 - An output that isn't finite at any point that's tried ends the estimate or the probing, even if the pattern gives it no entries.
 - Probing refuses a function whose outputs at one point differ by more than twice the declared noise, since they'd seem to depend on everything.
+- An output that stands still during the spot check is named if slopes that were mirrored to it say that it should move. Slopes that were read from that output itself are put down to coarse rounding, so a Jacobian's check never names it.
 - The same function, point and options give the same answer. The random numbers come only from the seed, which is 0 unless it's given.
 - A Hessian's matrix has both triangles. Its diagonal isn't added to the pattern for you.
 - An input that no output depends on is still nudged, with the first group.

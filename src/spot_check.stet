@@ -40,6 +40,8 @@ pub type Evidence {
   // How far it strayed from the line or the parabola that the scheme assumes. That shows how much
   // of a mismatch may be down to curvature or rounding.
   bends: List<F64>,
+  // Whether it changed along any direction.
+  has_moved: List<Bool>,
 }
 
 // Calls f along some random directions from x, where it returned `outputs`.
@@ -59,6 +61,7 @@ pub fn gather<E>(
 
   var rng = random.new(seed)
   var mismatches = List.filled(outputs.size, 0.0), bends = List.filled(outputs.size, 0.0)
+  var has_moved = List.filled(outputs.size, false)
   for done in 0..directions {
     invariant evaluate.calls.size == done * scheme.calls_per_direction
 
@@ -72,16 +75,14 @@ pub fn gather<E>(
     }
 
     for output in 0..outputs.size {
-      // An output that didn't move gives no sign of depending on anything.
-      if near[output] == 0.0 and far[output] == 0.0 { continue }
-
+      if near[output] != 0.0 or far[output] != 0.0 { has_moved[output] = true }
       (change, bend) = change_and_bend(near[output], far[output], back.map(all => all[output]))
       mismatches[output] = max(mismatches[output], (change - predicted[output]).abs())
       bends[output] = max(bends[output], bend.abs())
     }
   }
 
-  Evidence { mismatches, bends }
+  Evidence { mismatches, bends, has_moved }
 }
 
 // Each part is rounded to what adding it to x really changes.
@@ -121,11 +122,19 @@ pub fn Evidence.allowances(
   tolerance: Magnitude,
   noise: Magnitude,
 ) -> List<F64> {
-  errors = List.filled_by(
+  var errors = List.filled_by(
     outputs.size,
     output => bend_margin * @bends[output]
       + noise_margin * (F64.epsilon() * outputs[output].abs() + noise),
   )
+
+  // An output that changed for a group, but along no direction, moves in coarse jumps that leave no
+  // bend. So the changes that were read from it are errors. What's mirrored to it isn't excused.
+  for at, source in sources {
+    if not @has_moved[source.output] {
+      errors[source.output] += (slopes.values[at] * steps[source.input]).abs()
+    }
+  }
 
   // A slope carries the error of the output that it was read from, which in a Hessian may be
   // another. These errors are mostly independent, so they add up as squares.

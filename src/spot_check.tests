@@ -1,3 +1,4 @@
+import ./grouping { Kind }
 import ./pattern { Pattern }
 import ./plan { Options, Plan }
 import ./samples { Index, coupled_gradient, linear, random_point, waves }
@@ -109,6 +110,35 @@ test "a Hessian's small output isn't blamed for the rounding in a large one" {
 test "a function that isn't a gradient fails a Hessian's check" {
   found = Plan.for_hessian(Pattern.banded(2, 1, 1)).estimate([1.0, 2.0], x => [x[1], -x[0]])
   expect found.check is :incomplete(_)
+}
+
+test "an output that stands still is named if its mirror image says that it should move" {
+  plan = Plan.for_hessian(Pattern.banded(2, 1, 1), each(Scheme.all))
+  found = plan.estimate([1.0, 2.0], x => [0.0, x[0] + x[1]], Options { seed: each(0..10) })
+  expect found.check == :incomplete([0])
+}
+
+test "an output that really is constant passes a Hessian's check" {
+  plan = Plan.for_hessian(Pattern.banded(2, 1, 1), each(Scheme.all))
+  expect plan.estimate([1.0, 2.0], x => [3.0, x[1] * x[1]]).check == :passed
+}
+
+test "an output that jumps for its group, and not in the check, is taken to be coarse" {
+  // Only the group's nudge lands on the jump. In a Hessian, its slope is mirrored to output 0.
+  (kind, scheme) = (each(Kind.all), each(Scheme.all))
+  pattern = Pattern.banded(2, 1, 1)
+  plan = if kind is :hessian {
+    Plan.for_hessian(pattern, scheme)
+  } else {
+    Plan.for_jacobian(pattern, scheme)
+  }
+
+  found = plan.estimate([0.0, 0.0], x => [x[0], if x[0] == 1.0 { 1e-3 } else { 0.0 }], Options {
+    steps: [1.0, 8.0],
+  })
+
+  expect found.check == :passed
+  expect found.matrix().get(1, 0) == 1e-3 / scheme.span
 }
 
 test "a faint missed entry is let off by the noise or the tolerance" {
