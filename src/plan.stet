@@ -36,7 +36,8 @@ pub type Plan {
 pub data Options {
   // How far to nudge each input. A negative step nudges it downward.
   steps: List<F64>? = none,
-  // The spot check lets an output be off by this share of its slopes' total effect.
+  // The spot check lets an output be off by this share of the effect that its slopes would have
+  // if every input took the smallest step.
   tolerance: Magnitude = 1e-4,
   // How far the function's outputs may be from the truth, beyond their own rounding.
   noise: Magnitude = 0.0,

@@ -136,6 +136,10 @@ pub fn Evidence.allowances(
     }
   }
 
+  // The tolerance is measured at the smallest step, since the input that's missed may be that one.
+  // Otherwise a large input's slope would excuse an equal slope along a small input.
+  smallest_step = steps.map(step => step.abs()).min() else 0.0
+
   // A slope carries the error of the output that it was read from, which in a Hessian may be
   // another. These errors are mostly independent, so they add up as squares.
   var combined = copy errors, relative = List.filled(outputs.size, 0.0)
@@ -143,7 +147,10 @@ pub fn Evidence.allowances(
     source = sources[at]
     error = errors[source.output] * (steps[entry.input] / steps[source.input])
     combined[entry.output] = combined[entry.output].hypot(error)
-    relative[entry.output] += tolerance * (slopes.values[at] * steps[entry.input]).abs()
+
+    // The prediction is rounded too.
+    leeway = tolerance * smallest_step + noise_margin * F64.epsilon() * steps[entry.input].abs()
+    relative[entry.output] += leeway * slopes.values[at].abs()
   }
 
   List.filled_by(outputs.size, output => combined[output] + relative[output])

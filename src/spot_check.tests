@@ -38,6 +38,30 @@ test "a missed entry that's a hundredth of its neighbors is found" {
   expect found.check == :incomplete([2])
 }
 
+test "a missed entry is found though its input is far smaller than the output's other" {
+  (scheme, large) = each((Scheme.forward, 1e4), (Scheme.central, 1e4), (Scheme.central, 1e6))
+  plan = Plan.for_jacobian(Pattern.banded(2, 0, 0), scheme)
+  found = plan.estimate([each(large, -large), 1.0], x => [x[0] + x[1], x[1]])
+  expect found.check == :incomplete([0])
+}
+
+test "equal steps find a missed entry that default ones are too unequal to show" {
+  plan = Plan.for_jacobian(Pattern.banded(2, 0, 0), each(Scheme.all))
+  found = plan.estimate([1e9, 1.0], x => [x[0] + x[1], x[1]], Options { steps: [0.1, 0.1] })
+  expect found.check == :incomplete([0])
+}
+
+test "a tiny step, or no tolerance, doesn't get an output blamed for the prediction's rounding" {
+  plan = Plan.for_jacobian(Pattern.banded(500, 0, 0), each(Scheme.all))
+  steps = List.filled_by(500, i => if i == 0 { 1e-30 } else { 0.7 })
+  found = plan.estimate(
+    List.filled(500, 0.0),
+    x => List.filled_by(500, i => x[i] * F64(i) / 7.0),
+    Options { steps, tolerance: each(1e-4, 0.0) },
+  )
+  expect found.check == :passed
+}
+
 test "a Hessian's missed entry names both its outputs, and at most their neighbors" (
   given: List<(Index, Index)>,
   a: Index,
