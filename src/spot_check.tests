@@ -53,7 +53,8 @@ test "equal steps find a missed entry that default ones are too unequal to show"
 
 test "a tiny step, or no tolerance, doesn't get an output blamed for the prediction's rounding" {
   plan = Plan.for_jacobian(Pattern.banded(500, 0, 0), each(Scheme.all))
-  steps = List.filled_by(500, i => if i == 0 { 1e-30 } else { 0.7 })
+  step = each(0.7, -0.7)
+  steps = List.filled_by(500, i => if i == 0 { 1e-30 } else { step })
   found = plan.estimate(
     List.filled(500, 0.0),
     x => List.filled_by(500, i => x[i] * F64(i) / 7.0),
@@ -120,6 +121,37 @@ test "a complete pattern passes, however awkward the function" {
   expect found.check == :passed
 }
 
+test "a Hessian passes though its inputs' sizes are far apart" {
+  // A slope that's read along a small input has that step's error, magnified by a large one's step.
+  pattern = Pattern.banded(200, 1, 1)
+  point = List.filled_by(200, i => F64(i).sin() * if i % 2 == 0 { 1.0 } else { 1e6 })
+  found = Plan.for_hessian(pattern, each(Scheme.all)).estimate(point, x => linear(pattern, x))
+  expect found.check == :passed
+}
+
+test "a Hessian's output isn't blamed for being too large to show its slope" {
+  offset = each(1e13, -1e13)
+  plan = Plan.for_hessian(Pattern.banded(2, 1, 1), each(Scheme.all))
+  expect plan.estimate([1.0, 2.0], x => [offset + x[1], x[0]]).check == :passed
+}
+
+test "declared noise is let off, even if it all goes into the slopes and leaves no bend" {
+  pattern = Pattern.banded(200, 4, 4)
+  plan = Plan.for_jacobian(pattern)
+  var calls = 0
+  found = plan.estimate(
+    List.filled(200, 0.0),
+    x => {
+      error = if 1 <= calls <= plan.groups.size { 1e-6 } else { 0.0 }
+      calls += 1
+      linear(pattern, x).map(output => output + error)
+    },
+    Options { noise: 1e-6 },
+  )
+
+  expect found.check == :passed
+}
+
 test "a Hessian's small output isn't blamed for the rounding in a large one" {
   pattern = Pattern.banded(200, 1, 1)
   found = Plan.for_hessian(pattern, each(Scheme.all)).estimate(random_point(200, 5), x => {
@@ -158,7 +190,7 @@ test "an output that jumps for its group, and not in the check, is taken to be c
   }
 
   found = plan.estimate([0.0, 0.0], x => [x[0], if x[0] == 1.0 { 1e-3 } else { 0.0 }], Options {
-    steps: [1.0, 8.0],
+    steps: [1.0, each(8.0, -0.125)],
   })
 
   expect found.check == :passed
@@ -173,6 +205,68 @@ test "a faint missed entry is let off by the noise or the tolerance" {
     (Options { tolerance: 0.1 }, SpotCheck.passed),
   )
   expect plan.estimate([1.0, 1.0], x => [x[0] + 0.01 * x[1], x[1]], options).check == expected
+}
+
+test "a mismatch or an allowance that isn't a number counts against its output" {
+  nan = F64.nan()
+  evidence = Evidence { mismatches: [nan, 1.0, 1.0], bends: [0.0; 3], has_moved: [true; 3] }
+  expect evidence.judge([1.0, 1.0, nan]) == :incomplete([0, 2])
+}
+
+// A function whose every other output has one known slope, and one that its pattern lacks.
+data Trial {
+  scheme: Scheme = :forward,
+  directions: Size = 2,
+  // The missed slope, as a share of the known one.
+  missed: F64 = 1.0,
+  // The known input's size. The missed one is 1.
+  known_size: F64 = 1.0,
+  // The outputs' second derivative along their known inputs.
+  curvature: F64 = 0.0,
+  options: Options = Options {},
+}
+
+// Each output draws its own shares of the steps, so one estimate makes two thousand trials.
+fn Trial.percent_noticed(self) -> F64 {
+  plan = Plan.for_jacobian(Pattern.banded(4000, 0, 0), @scheme, @directions)
+  found = plan.estimate(
+    List.filled_by(4000, i => if i % 2 == 0 { @known_size } else { 1.0 }),
+    x => List.filled_by(4000, i => {
+      if i % 2 == 1 { return x[i] }
+      x[i] + @curvature / 2.0 * (x[i] - @known_size).powi(2) + @missed * x[i + 1]
+    }),
+    @options,
+  )
+
+  :incomplete(named) = found.check else return 0.0
+  expect named.all(output => output % 2 == 0)
+  F64(named.size) / 20.0
+}
+
+test "a missed slope is noticed as often as README.md says" {
+  scheme = each(Scheme.all)
+  expect Trial { scheme }.percent_noticed() >= 99.9
+  expect Trial { scheme, missed: 1e-2 }.percent_noticed() >= 99.0
+  expect Trial { scheme, missed: 1e-3 }.percent_noticed() >= 90.0
+  expect Trial { scheme, missed: 1e-4 }.percent_noticed() == 0.0
+}
+
+test "so is one along an input that's far smaller than the known one" {
+  expect Trial { known_size: 1e4 }.percent_noticed() >= 95.0
+  expect Trial { known_size: 1e2, missed: 1e-2 }.percent_noticed() >= 95.0
+  expect Trial { scheme: :central, known_size: 1e6 }.percent_noticed() >= 95.0
+}
+
+test "curvature and declared noise hide only a slope that's faint beside them" {
+  expect Trial { curvature: 1e4 }.percent_noticed() >= 90.0
+  expect Trial { scheme: :central, curvature: 1e4, missed: 1e-2 }.percent_noticed() >= 99.0
+  expect Trial { options: Options { noise: 1e-10 } }.percent_noticed() >= 90.0
+}
+
+test "each further direction notices more" {
+  for (directions, least) in [(1, 70.0), (2, 90.0), (4, 99.0)] {
+    expect Trial { directions, missed: 1e-3 }.percent_noticed() >= least
+  }
 }
 
 test "a skipped check takes no calls, and says that it was skipped" {
