@@ -22,3 +22,7 @@ test "random shares run from a quarter to all of their steps" {
   sorted = random_shares(List.filled(1000, step), edit rng).map(share => share / step).sorted()
   expect 0.25 <= sorted[0] < 0.26 and 0.99 < sorted[999] <= 1.0
 }
+
+test "a tolerance or a noise can't be negative or infinite" {
+  expect Magnitude.of(each(-1e-300, F64.infinity(), F64.nan())) is none
+}
