@@ -14,6 +14,10 @@ const relative_step = 1e-4
 // Splitting in 4 takes as few calls as halving does on a band, and fewer on a dense output.
 const parts_per_block = 4
 
+// A search misses two effects that cancel to within the noise, which is one pair in twenty if the
+// noise is a hundredth of each. So a noisy function may be searched this many more times.
+const noisy_retries = 4
+
 pub data ProbeOptions {
   // How far to nudge each input. A negative step nudges it downward.
   steps: List<F64>? = none,
@@ -87,7 +91,12 @@ fn choose_sites(x: [F64], options: ProbeOptions) -> List<Site> fails Problem {
   var rng = random.new(options.seed)
   offsets = random_shares(steps, edit rng)
   nearby = List.filled_by(x.size, input => x[input] + offsets[input])
-  [site_at(nearby, steps, edit rng), site_at(x, steps, edit rng)]
+  var sites: List<Site> = [site_at(nearby, steps, edit rng), site_at(x, steps, edit rng)]
+  if options.noise > 0.0 {
+    for _ in 0..noisy_retries { sites.push(site_at(x, steps, edit rng)) }
+  }
+
+  sites
 }
 
 // The steps are random so that two inputs' effects don't cancel, as those of a - b would.
@@ -95,7 +104,7 @@ fn site_at(point: [F64], whole_steps: [F64], edit rng: random.Rng) -> Site fails
   Site { point, steps: choose_steps(point, random_shares(whole_steps, edit rng), relative_step) }
 }
 
-// Adds what the outputs respond to at any of the sites.
+// Adds what the outputs respond to at each site in turn, until one after the first adds nothing.
 fn probe<E>(
   f: fn([F64]) -> List<F64> fails E,
   sites: [Site],
@@ -103,7 +112,12 @@ fn probe<E>(
   outputs: [Int],
   noise: Magnitude,
 ) -> Pattern fails E | Problem {
-  for site in sites { known = search(f, site, known, outputs, noise) }
+  for at, site in sites {
+    size_before = known.entries.size
+    known = search(f, site, known, outputs, noise)
+    if at > 0 and known.entries.size == size_before { break }
+  }
+
   known
 }
 

@@ -49,6 +49,37 @@ test "effects that would cancel, and a very weak one, are found" {
   expect found == Pattern.of_rows(20, [[0, 1], [2, 19]])
 }
 
+test "effects that cancel to within the declared noise are found by searching again" {
+  // Each effect is at least 25 times the noise, but a search misses about one pair in twenty.
+  found = discover_pattern(
+    List.filled(2001, 1.0),
+    x => List.filled_by(2000, i => x[i] - x[i + 1]),
+    ProbeOptions { noise: 1e-6, seed: each(0..3) },
+  )
+  expect found.entries.size == 4000
+  expect found.entries.all(entry => 0 <= entry.input - entry.output <= 1)
+}
+
+test "declaring noise costs no calls if the second search finds nothing new" {
+  truth = Pattern.banded(64, 1, 1)
+  noises: List<Magnitude> = [0.0, 1e-9]
+  counts = noises.map(noise => {
+    var calls = 0
+    _ = discover_pattern(
+      random_point(64, 1),
+      x => {
+        calls += 1
+        linear(truth, x)
+      },
+      ProbeOptions { noise },
+    )
+
+    calls
+  })
+
+  expect counts[0] == counts[1]
+}
+
 test "a branch that ends just past the point is found" {
   expect discover_pattern([-1e-6], x => [min(x[0], 0.0)]).has(0, 0)
 }
