@@ -32,6 +32,11 @@ pub fn jacobian<E>(
   f: fn([F64]) -> List<F64> fails E,
   pattern: Pattern? = none,
 ) -> (Plan, Estimate) fails E | Problem {
+  // A pattern that's given is used as it is, and costs just the calls that its plan announces.
+  claim if succeeds and pattern is some(given) {
+    result.0.pattern.entries == given.entries and sampling.evaluate.calls.size == result.0.calls()
+  }
+
   planned = Plan.for_jacobian(pattern else discover(x, f))
   estimate = planned.estimate(x, f)
   (planned, estimate)
@@ -43,6 +48,8 @@ pub fn hessian<E>(
   gradient: fn([F64]) -> List<F64> fails E,
   pattern: Pattern? = none,
 ) -> (Plan, Estimate) fails E | Problem {
+  claim if succeeds and pattern is not none { sampling.evaluate.calls.size == result.0.calls() }
+
   planned = Plan.for_hessian(pattern else discover(x, gradient))
   estimate = planned.estimate(x, gradient)
   (planned, estimate)

@@ -35,6 +35,9 @@ pub fn discover_pattern<E>(
   f: fn([F64]) -> List<F64> fails E,
   options: ProbeOptions = ProbeOptions {},
 ) -> Pattern fails E | Problem {
+  // Every step is chosen, or refused, before f is called.
+  claim before choose_steps(_) { evaluate never called }
+
   sites = choose_sites(x, options)
   first = evaluate(f, x, none)
   check_repeatable(f, x, first, options.noise)
@@ -53,6 +56,8 @@ pub fn complete_pattern<E>(
   claim if succeeds {
     every entry in pattern.entries { result.entries.has(entry) }
   }
+
+  claim before choose_steps(_) { evaluate never called }
 
   if x.size != pattern.input_count { fail Problem.wrong_input_count(pattern.input_count, x.size) }
   if outputs.first_where(output => not (0 <= output < pattern.output_count)) is some(output) {
@@ -114,21 +119,22 @@ fn probe<E>(
 ) -> Pattern fails E | Problem {
   for at, site in sites {
     size_before = known.entries.size
-    known = search(f, site, known, outputs, noise)
+    responses = search(f, site, known, outputs, noise)
+    known = Pattern.new(known.output_count, known.input_count, known.entries + responses)
     if at > 0 and known.entries.size == size_before { break }
   }
 
   known
 }
 
-// Adds what the outputs respond to at one site.
+// Returns what the outputs respond to at one site.
 fn search<E>(
   f: fn([F64]) -> List<F64> fails E,
   site: Site,
   known: Pattern,
   outputs: [Int],
   noise: Magnitude,
-) -> Pattern fails E | Problem {
+) -> List<Entry> fails E | Problem {
   Site { point, steps } = site
   unmoved = evaluate(f, point, known.output_count)
 
@@ -155,7 +161,7 @@ fn search<E>(
     }
   }
 
-  Pattern.new(known.output_count, known.input_count, known.entries + responses)
+  responses
 }
 
 // Returns a pattern over blocks of `width` inputs, with each part of the blocks that responded.

@@ -155,6 +155,9 @@ pub fn Plan.estimate<E>(
   options: Options = Options {},
 ) -> Estimate fails E | Problem {
   claim if succeeds { evaluate.calls.size == @calls() }
+  claim evaluate.calls.size <= @calls()
+  claim before choose_steps(_) { evaluate never called }
+  claim before evaluate(_) { choose_steps returned _ }
   claim if succeeds { result.unchecked_matrix.pattern.entries == @pattern.entries }
   claim if succeeds { (result.check is :skipped) == (@check_directions == 0) }
 
@@ -185,6 +188,7 @@ fn Plan.recover<E>(
     evaluate.calls.size == @groups.size * @scheme.calls_per_group
   }
 
+  claim evaluate.calls.size <= @groups.size * @scheme.calls_per_group
   claim if succeeds { result.pattern.entries == @pattern.entries }
 
   // The groups are read in turn, once each.
@@ -194,6 +198,8 @@ fn Plan.recover<E>(
   // An entry that no group revealed would stay a NaN, which a matrix refuses.
   var slopes = List.filled(@pattern.entries.size, F64.nan())
   for group, inputs in @groups {
+    invariant evaluate.calls.size == group * @scheme.calls_per_group
+
     ahead = evaluate(f, nudged(x, inputs, steps, 1.0), outputs.size)
     match @scheme {
       :forward => @read_group(group, ahead, outputs, steps, edit slopes)

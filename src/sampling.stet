@@ -16,6 +16,13 @@ pub type Magnitude = F64 where it >= 0.0 and it.is_finite()
 // Each is rounded to what adding it really changes, so that rounding doesn't spoil a slope.
 pub fn choose_steps(x: [F64], given: List<F64>?, relative_step: F64) -> List<F64> fails Problem {
   claim if succeeds { result.size == x.size }
+  claim if succeeds {
+    every value in x { value.is_finite() }
+  }
+
+  claim if succeeds {
+    every step in result { step != 0.0 }
+  }
 
   if given is some(steps) and steps.size != x.size { fail :wrong_step_count(x.size, steps.size) }
   var chosen = List<F64>()
@@ -61,6 +68,14 @@ pub fn evaluate<E>(
 
 // Returns x with some of its inputs moved by a multiple of their steps.
 pub fn nudged(x: [F64], inputs: [Int], steps: [F64], multiple: F64) -> List<F64> {
+  claim result.size == x.size
+  claim every input, value in x {
+    identical(
+      result[input],
+      if inputs.has(input) { value + multiple * steps[input] } else { value },
+    )
+  }
+
   var point = copy x
   for input in inputs { point[input] = x[input] + multiple * steps[input] }
   point

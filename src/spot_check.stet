@@ -59,6 +59,8 @@ pub fn gather<E>(
     evaluate.calls.size == directions * scheme.calls_per_direction
   }
 
+  claim evaluate.calls.size <= directions * scheme.calls_per_direction
+
   var rng = random.new(seed)
   var mismatches = List.filled(outputs.size, 0.0), bends = List.filled(outputs.size, 0.0)
   var has_moved = List.filled(outputs.size, false)
