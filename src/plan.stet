@@ -56,6 +56,7 @@ pub type Estimate {
 // Returns the slopes, unless the spot check failed.
 pub fn Estimate.matrix(self) -> read Matrix fails Problem {
   claim fails == (@check is :incomplete(_))
+  claim if @check is :incomplete(named) { fails :incomplete_pattern(named) }
 
   if @check is :incomplete(outputs) { fail :incomplete_pattern(outputs) }
   @unchecked_matrix
@@ -158,8 +159,27 @@ pub fn Plan.estimate<E>(
   claim evaluate.calls.size <= @calls()
   claim before choose_steps(_) { evaluate never called }
   claim before evaluate(_) { choose_steps returned _ }
+
+  // The slopes are measured from x, and from what f returned there.
+  claim before Plan.recover(_, _, from, outputs, _) {
+    identical(from, x) and any evaluate(_, point) returned found {
+      identical(point, x) and identical(found, outputs)
+    }
+  }
+
   claim if succeeds { result.unchecked_matrix.pattern.entries == @pattern.entries }
   claim if succeeds { (result.check is :skipped) == (@check_directions == 0) }
+
+  // A Hessian is exactly symmetric.
+  claim if succeeds and @kind is :hessian {
+    every i, a in @pattern.entries {
+      every j, b in @pattern.entries {
+        if a == b.flipped() {
+          identical(result.unchecked_matrix.values[i], result.unchecked_matrix.values[j])
+        }
+      }
+    }
+  }
 
   if x.size != @pattern.input_count { fail Problem.wrong_input_count(@pattern.input_count, x.size) }
   steps = choose_steps(x, options.steps, @scheme.relative_step)
@@ -184,12 +204,25 @@ fn Plan.recover<E>(
   outputs: [F64],
   steps: [F64],
 ) -> Matrix fails E | Problem {
+  proved require steps.size == x.size
   claim if succeeds {
     evaluate.calls.size == @groups.size * @scheme.calls_per_group
   }
 
   claim evaluate.calls.size <= @groups.size * @scheme.calls_per_group
   claim if succeeds { result.pattern.entries == @pattern.entries }
+
+  claim if succeeds { agrees_by_source(result.values, @sources) }
+
+  // A reading compares f where just its group is nudged with f at x, or on the other side of x.
+  claim before Plan.read_group(_, group, ahead, behind, read_steps) {
+    identical(read_steps, steps)
+      and was_evaluated(x, @groups[group], steps, 1.0, ahead)
+      and match @scheme {
+        :forward => identical(behind, outputs)
+        :central => was_evaluated(x, @groups[group], steps, -1.0, behind)
+      }
+  }
 
   // The groups are read in turn, once each.
   claim before Plan.read_group(_, group) { group == Plan.read_group.calls.size }
@@ -199,6 +232,7 @@ fn Plan.recover<E>(
   var slopes = List.filled(@pattern.entries.size, F64.nan())
   for group, inputs in @groups {
     invariant evaluate.calls.size == group * @scheme.calls_per_group
+    invariant agrees_by_source(slopes, @sources)
 
     ahead = evaluate(f, nudged(x, inputs, steps, 1.0), outputs.size)
     match @scheme {
@@ -211,6 +245,36 @@ fn Plan.recover<E>(
   }
 
   matrix.from_slopes(@pattern, slopes)
+}
+
+// Entries that are read from the same difference have the same slope.
+spec fn agrees_by_source(slopes: [F64], sources: [Entry]) -> Bool {
+  slopes.size == sources.size and every i, a in sources {
+    every j, b in sources {
+      if a == b { identical(slopes[i], slopes[j]) }
+    }
+  }
+}
+
+// The function has returned `outputs` at x, with just `inputs` moved by a multiple of their steps.
+spec fn was_evaluated(
+  x: [F64],
+  inputs: [Int],
+  steps: [F64],
+  multiple: F64,
+  outputs: [F64],
+) -> Bool {
+  any evaluate(_, point) returned found {
+    identical(found, outputs)
+      and point.size == x.size
+      and steps.size == x.size
+      and every input, value in x {
+        identical(
+          point[input],
+          if inputs.has(input) { value + multiple * steps[input] } else { value },
+        )
+      }
+  }
 }
 
 // Fills in the slopes that a group reveals, from the outputs at the two ends of its nudge.
