@@ -74,5 +74,9 @@ pub fn complete<E>(
   f: fn([F64]) -> List<F64> fails E,
   options: ProbeOptions = ProbeOptions {},
 ) -> Pattern fails E | Problem {
+  claim if succeeds {
+    every entry in pattern.entries { result.entries.has(entry) }
+  }
+
   discovery.complete_pattern(pattern, outputs, x, f, options)
 }

@@ -1,5 +1,5 @@
 // A sparse matrix of slopes.
-import ./pattern { Pattern }
+import ./pattern { Entry, Pattern }
 import ./problem { Problem }
 
 // `values[i]` is the slope for `pattern.entries[i]`. Matrices from one plan share their pattern.
@@ -24,6 +24,11 @@ pub fn from_slopes(take pattern: Frozen<Pattern>, take values: List<F64>) -> Mat
 // Returns an output's slope along an input, which is 0 if the pattern has no such entry.
 pub fn Matrix.get(self, output: Int, input: Int) -> F64 {
   require 0 <= output < @pattern.output_count, 0 <= input < @pattern.input_count
+  claim every at, entry in @pattern.entries {
+    if entry == Entry { output, input } { identical(result, @values[at]) }
+  }
+
+  claim @pattern.entries.has(Entry { output, input }) or result == 0.0
 
   if @pattern.find(output, input) is some(at) { @values[at] } else { 0.0 }
 }

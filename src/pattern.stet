@@ -49,9 +49,40 @@ pub fn Pattern.new(output_count: Size, input_count: Size, take entries: List<Ent
 
 // Makes a pattern from a list for each output, of the inputs that it depends on.
 pub fn Pattern.of_rows(input_count: Size, rows: [List<Int>]) -> Pattern fails Problem {
+  claim fails == any row in rows {
+    any input in row { not (0 <= input < input_count) }
+  }
+
+  claim if succeeds {
+    result.output_count == rows.size and result.input_count == input_count
+  }
+
+  claim if succeeds {
+    every entry: Entry {
+      result.entries.has(entry)
+        == (0 <= entry.output < rows.size and rows[entry.output].has(entry.input))
+    }
+  }
+
   var entries = List<Entry>()
   for output, row in rows {
-    for input in row { entries.push(Entry { output, input }) }
+    invariant every entry: Entry {
+      entries.has(entry) == (0 <= entry.output < output and rows[entry.output].has(entry.input))
+    }
+
+    for done, input in row {
+      invariant every entry: Entry {
+        entries.has(entry)
+          == (0 <= entry.output < output and rows[entry.output].has(entry.input)
+            or entry.output == output and row[..done].has(entry.input))
+      }
+
+      entries.push(Entry { output, input })
+    }
+  }
+
+  prove every output, row in rows {
+    every input in row { entries.has(Entry { output, input }) }
   }
 
   Pattern.new(rows.size, input_count, entries)
@@ -59,9 +90,23 @@ pub fn Pattern.of_rows(input_count: Size, rows: [List<Int>]) -> Pattern fails Pr
 
 // Makes a square pattern in which output i depends on the inputs from i - below to i + above.
 pub fn Pattern.banded(size: Size, below: Size, above: Size) -> Pattern {
+  claim result.output_count == size and result.input_count == size
+  claim every entry: Entry {
+    result.entries.has(entry) == is_in_band(entry, size, below, above)
+  }
+
   var entries = List<Entry>()
   for output in 0..size {
+    invariant every entry: Entry {
+      entries.has(entry) == (entry.output < output and is_in_band(entry, size, below, above))
+    }
+
     for input in max(output - below, 0)..min(output + above + 1, size) {
+      invariant every entry: Entry {
+        entries.has(entry)
+          == (entry < Entry { output, input } and is_in_band(entry, size, below, above))
+      }
+
       entries.push(Entry { output, input })
     }
   }
@@ -69,14 +114,29 @@ pub fn Pattern.banded(size: Size, below: Size, above: Size) -> Pattern {
   Pattern.new(size, size, entries) catch _ { panic("a band stays inside its square") }
 }
 
+spec fn is_in_band(entry: Entry, size: Int, below: Int, above: Int) -> Bool {
+  0 <= entry.output < size
+    and 0 <= entry.input < size
+    and -below <= entry.input - entry.output <= above
+}
+
 // Returns where an entry is in `entries`, or none if the pattern doesn't have it.
 pub fn Pattern.find(self, output: Int, input: Int) -> Size? {
+  claim (result is not none) == @entries.has(Entry { output, input })
+  claim if result is some(at) {
+    at < @entries.size and @entries[at] == Entry { output, input }
+  }
+
   wanted = Entry { output, input }
   at = @entries.partition_point(entry => entry < wanted)
   if @entries.get(at) == wanted { at } else { none }
 }
 
-pub fn Pattern.has(self, output: Int, input: Int) -> Bool { @find(output, input) is not none }
+pub fn Pattern.has(self, output: Int, input: Int) -> Bool {
+  claim result == @entries.has(Entry { output, input })
+
+  @find(output, input) is not none
+}
 
 // Output i's entries are `entries[starts[i]..starts[i + 1]]`, as in compressed sparse row form.
 pub fn Pattern.row_starts(self) -> List<Int> {

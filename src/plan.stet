@@ -69,6 +69,9 @@ pub fn Plan.for_jacobian(
 ) -> Plan {
   claim identical(result.pattern.entries, pattern.entries)
   claim result.sources == pattern.entries
+  claim result.kind is :jacobian
+    and result.scheme == scheme
+    and result.check_directions == check_directions
 
   // No two inputs in a group affect the same output.
   claim every group in result.groups {
@@ -90,6 +93,11 @@ pub fn Plan.for_hessian(
   check_directions: Size = default_check_directions,
 ) -> Plan fails Problem {
   claim fails == (pattern.output_count != pattern.input_count)
+  claim if succeeds {
+    result.kind is :hessian
+      and result.scheme == scheme
+      and result.check_directions == check_directions
+  }
 
   // It has the given entries and their mirror images.
   claim if succeeds {
@@ -169,6 +177,9 @@ pub fn Plan.estimate<E>(
 
   claim if succeeds { result.unchecked_matrix.pattern.entries == @pattern.entries }
   claim if succeeds { (result.check is :skipped) == (@check_directions == 0) }
+  claim if succeeds and @check_directions > 0 {
+    any spot_check.Evidence.judge(_) returned verdict { result.check == verdict }
+  }
 
   // A Hessian is exactly symmetric.
   claim if succeeds and @kind is :hessian {
