@@ -107,6 +107,8 @@ fn group_greedily(pattern: Pattern, kind: Kind, columns: [List<Int>], ranks: [In
     var left_over = List<Int>()
     for at, input in waiting {
       invariant every each in group_of { ungrouped <= each <= group }
+
+      // What's left over is what waits in the next pass.
       invariant are_waiting(left_over, group_of)
       invariant every later in at..waiting.size {
         group_of[waiting[later]] == ungrouped and not left_over.has(waiting[later])

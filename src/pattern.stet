@@ -66,10 +66,6 @@ pub fn Pattern.of_rows(input_count: Size, rows: [List<Int>]) -> Pattern fails Pr
 
   var entries = List<Entry>()
   for output, row in rows {
-    invariant every entry: Entry {
-      entries.has(entry) == (0 <= entry.output < output and rows[entry.output].has(entry.input))
-    }
-
     for done, input in row {
       invariant every entry: Entry {
         entries.has(entry)
@@ -97,10 +93,6 @@ pub fn Pattern.banded(size: Size, below: Size, above: Size) -> Pattern {
 
   var entries = List<Entry>()
   for output in 0..size {
-    invariant every entry: Entry {
-      entries.has(entry) == (entry.output < output and is_in_band(entry, size, below, above))
-    }
-
     for input in max(output - below, 0)..min(output + above + 1, size) {
       invariant every entry: Entry {
         entries.has(entry)

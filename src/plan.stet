@@ -243,6 +243,8 @@ fn Plan.recover<E>(
   var slopes = List.filled(@pattern.entries.size, F64.nan())
   for group, inputs in @groups {
     invariant evaluate.calls.size == group * @scheme.calls_per_group
+
+    // Entries with one source are set by the same reading, so they never differ.
     invariant agrees_by_source(slopes, @sources)
 
     ahead = evaluate(f, nudged(x, inputs, steps, 1.0), outputs.size)
