@@ -50,6 +50,8 @@ pub fn Grouping.new(pattern: Pattern, kind: Kind) -> Grouping {
 // Returns the entry whose difference gives this entry's slope. In a Hessian, an entry and its
 // mirror image are both read when the earlier of their two inputs is nudged.
 pub fn Grouping.source_of(self, entry: Entry, kind: Kind) -> Entry {
+  claim result == entry or (kind is :hessian and result == entry.flipped())
+
   match kind {
     :jacobian => entry
     :hessian => {

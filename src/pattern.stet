@@ -6,7 +6,11 @@ pub data Entry { output: Int, input: Int }
 
 Entry is Ordered
 
-pub fn Entry.flipped(self) -> Entry { Entry { output: @input, input: @output } }
+pub fn Entry.flipped(self) -> Entry {
+  claim result.output == @input and result.input == @output
+
+  Entry { output: @input, input: @output }
+}
 
 // The entries are sorted by output and then by input, and none is repeated.
 pub type Pattern {
