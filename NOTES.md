@@ -3,6 +3,7 @@
 ## Open questions about the spec
 - **What is the function behind a Hessian?** I took it to be the gradient. A function that returns one number yields one number a call, so no grouping could recover ten thousand second derivatives from a handful of its calls. Hessians from values alone aren't offered.
 - **Does the announced number of calls include the spot check?** I took it that it does. Probing for a pattern isn't included, since its cost depends on what it finds.
+- **How sure must probing be of a noisy function?** Rule 6 says that it finds each visible slope, but two effects can cancel to within the declared noise. I have it search again only while it's still finding entries, so it can miss a lone pair by chance (README.md has the rate). More searches would make that rarer, at a cost in calls.
 
 ## Rules that must always hold
 1. In a Jacobian plan, no two inputs in a group affect the same output.
@@ -17,6 +18,7 @@
 - A bad point or step is refused before the function is called. A step is bad if it's too small to change its input, or if two of them would overflow it. Probing takes a random share of each step, as little as a quarter, from the point and from one close by, and refuses the step if such a share is bad.
 - An output that isn't finite at any point that's tried ends the estimate or the probing, even if the pattern gives it no entries.
 - Probing refuses a function whose outputs at one point differ by more than twice the declared noise, since they'd seem to depend on everything.
+- The spot check's tolerance is measured at the smallest step of any input, so one tiny step makes it stricter for every output.
 - An output that stands still during the spot check is named if slopes that were mirrored to it say that it should move. Slopes that were read from that output itself are put down to coarse rounding, so a Jacobian's check never names it.
 - The same function, point and options give the same answer. The random numbers come only from the seed, which is 0 unless it's given.
 - A Hessian's matrix has both triangles. Its diagonal isn't added to the pattern for you.
