@@ -121,6 +121,15 @@ test "a complete pattern passes, however awkward the function" {
   expect found.check == :passed
 }
 
+test "squared differences pass at a point where the inputs are all equal" {
+  plan = Plan.for_jacobian(Pattern.banded(1000, 1, 0))
+  found = plan.estimate(
+    List.filled(1000, 0.5),
+    x => List.filled_by(1000, i => (x[i] - x[max(i - 1, 0)]).powi(2)),
+  )
+  expect found.check == :passed
+}
+
 test "a Hessian passes though its inputs' sizes are far apart" {
   // A slope that's read along a small input has that step's error, magnified by a large one's step.
   pattern = Pattern.banded(200, 1, 1)
