@@ -130,6 +130,42 @@ test "squared differences pass at a point where the inputs are all equal" {
   expect found.check == :passed
 }
 
+type Power = Int where 2 <= it <= 6
+type Weight = Int where -3 <= it <= 3
+type Decades = Int where 0 <= it <= 12
+
+// Such a function doesn't bend, or change at all, along a direction whose weighted sum is 0.
+test "a complete pattern passes for any power of a weighted sum, however near 0 that is" (
+  power: Power,
+  a: Weight,
+  b: Weight,
+  c: Weight,
+  nearness: Decades,
+  scheme: Scheme,
+) {
+  offset = F64(10).powi(-nearness)
+  plan = Plan.for_jacobian(Pattern.banded(1000, 2, 0), scheme)
+  found = plan.estimate(List.filled(1000, 0.0), x => List.filled_by(1000, i => {
+    sum = F64(a) * x[i] + F64(b) * x[max(i - 1, 0)] + F64(c) * x[max(i - 2, 0)]
+    (sum + offset).powi(power)
+  }))
+
+  expect found.check == :passed
+}
+
+test "so does the Hessian of springs that are slack at rest, even if they only pull" {
+  (scheme, least_stretch) = (each(Scheme.all), each(-1.0, 0.0))
+  pattern = Pattern.of_rows(4000, List.filled_by(4000, i => [i, i ^ 1]))
+  found = Plan.for_hessian(pattern, scheme).estimate(List.filled(4000, 0.5), x => {
+    List.filled_by(4000, i => {
+      tension = max(x[i & ~1] - x[i | 1], least_stretch).powi(3)
+      if i % 2 == 0 { tension } else { -tension }
+    })
+  })
+
+  expect found.check == :passed
+}
+
 test "a Hessian passes though its inputs' sizes are far apart" {
   // A slope that's read along a small input has that step's error, magnified by a large one's step.
   pattern = Pattern.banded(200, 1, 1)

@@ -9,7 +9,7 @@ const size = 1_000_000
 const most_alarms = 5
 
 // Functions of two inputs whose differences are largely curvature or rounding.
-type Awkward = saddle | cube | offset | versine | coarse | canceling | noisy
+type Awkward = saddle | cube | offset | versine | coarse | canceling | noisy | square_gap | cube_gap
 
 fn awkward(kind: Awkward, a: F64, b: F64) -> F64 {
   match kind {
@@ -20,6 +20,8 @@ fn awkward(kind: Awkward, a: F64, b: F64) -> F64 {
     :coarse => (1e7 + a) - 1e7
     :canceling => (1000.0 * a + b) - 999.0 * a
     :noisy => (a + b) * (1.0 + 1e-16 * F64(Int((a.bits() *% 0x9e3779b97f4a7c15) >> 54)))
+    :square_gap => (a - b).powi(2)
+    :cube_gap => (a - 2.0 * b).powi(3)
   }
 }
 
