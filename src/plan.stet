@@ -203,7 +203,7 @@ pub fn Plan.estimate<E>(
   evidence =
     spot_check.gather(f, x, outputs, steps, slopes, @scheme, @check_directions, options.seed)
   allowances =
-    evidence.allowances(outputs, steps, slopes, @sources, options.tolerance, options.noise)
+    evidence.allowances(outputs, steps, slopes, @sources, @scheme, options.tolerance, options.noise)
   Estimate { outputs, check: evidence.judge(allowances), unchecked_matrix: slopes }
 }
 

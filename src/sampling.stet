@@ -2,12 +2,13 @@
 import random
 import ./problem { Problem }
 
-// A difference is taken across `span` steps. The relative steps are the square root and the cube
-// root of a float's precision, which balance each scheme's truncation error against rounding.
-pub table Scheme | calls_per_group: Size | calls_per_direction: Size | span: F64
+// A difference is taken across `span` steps, and its slope's truncation error grows as the step to
+// the power of `order`. The relative steps are the square root and the cube root of a float's
+// precision, which balance that error against rounding.
+pub table Scheme | calls_per_group: Size | calls_per_direction: Size | span: F64 | order: Size
     | relative_step: F64 {
-  forward | 1 | 2 | 1.0 | 1.4901161193847656e-8
-  central | 2 | 3 | 2.0 | 6.0554544523933395e-6
+  forward | 1 | 2 | 1.0 | 1 | 1.4901161193847656e-8
+  central | 2 | 3 | 2.0 | 2 | 6.0554544523933395e-6
 }
 
 pub type Magnitude = F64 where it >= 0.0 and it.is_finite()

@@ -17,6 +17,9 @@ const bend_margin = 500.0
 // 1 - cos(x) moves in coarse jumps, and with a whole ratio those would often show no bend at all.
 const golden_ratio = 1.618033988749895
 
+// How many times further a group's nudge may bend than the check's bends suggest for its size.
+const scaling_margin = 8.0
+
 // How many times its rounding and noise an output may be off by.
 const noise_margin = 8.0
 
@@ -40,8 +43,8 @@ pub type Evidence {
   // How far it strayed from the line or the parabola that the scheme assumes. That shows how much
   // of a mismatch may be down to curvature or rounding.
   bends: List<F64>,
-  // Whether it changed along any direction.
-  has_moved: List<Bool>,
+  // How far it moved from its value at the point.
+  changes: List<F64>,
 }
 
 // Calls f along some random directions from x, where it returned `outputs`.
@@ -63,7 +66,7 @@ pub fn gather<E>(
 
   var rng = random.new(seed)
   var mismatches = List.filled(outputs.size, 0.0), bends = List.filled(outputs.size, 0.0)
-  var has_moved = List.filled(outputs.size, false)
+  var changes = List.filled(outputs.size, 0.0)
   for done in 0..directions {
     invariant evaluate.calls.size == done * scheme.calls_per_direction
 
@@ -77,14 +80,14 @@ pub fn gather<E>(
     }
 
     for output in 0..outputs.size {
-      if near[output] != 0.0 or far[output] != 0.0 { has_moved[output] = true }
+      changes[output] = max(changes[output], max(near[output].abs(), far[output].abs()))
       (change, bend) = change_and_bend(near[output], far[output], back.map(all => all[output]))
       mismatches[output] = max(mismatches[output], (change - predicted[output]).abs())
       bends[output] = max(bends[output], bend.abs())
     }
   }
 
-  Evidence { mismatches, bends, has_moved }
+  Evidence { mismatches, bends, changes }
 }
 
 // Each part is rounded to what adding it to x really changes.
@@ -121,6 +124,7 @@ pub fn Evidence.allowances(
   steps: [F64],
   slopes: Matrix,
   sources: [Entry],
+  scheme: Scheme,
   tolerance: Magnitude,
   noise: Magnitude,
 ) -> List<F64> {
@@ -130,12 +134,10 @@ pub fn Evidence.allowances(
       + noise_margin * (F64.epsilon() * outputs[output].abs() + noise),
   )
 
-  // An output that changed for a group, but along no direction, moves in coarse jumps that leave no
-  // bend. So the changes that were read from it are errors. What's mirrored to it isn't excused.
+  // Only the changes that were read from an output are in doubt, and not what's mirrored to it.
   for at, source in sources {
-    if not @has_moved[source.output] {
-      errors[source.output] += (slopes.values[at] * steps[source.input]).abs()
-    }
+    reading = (slopes.values[at] * steps[source.input]).abs()
+    errors[source.output] += reading * @doubtful_share(source.output, reading, scheme)
   }
 
   // The tolerance is measured at the smallest step, since the input that's missed may be that one.
@@ -156,6 +158,17 @@ pub fn Evidence.allowances(
   }
 
   List.filled_by(outputs.size, output => combined[output] + relative[output])
+}
+
+// Returns how much of an output's change for a group may be error that its bends understate. They
+// do if it moved far less in the check, as (a - b)^2 does when a and b draw similar shares. So its
+// bend is scaled up to the size of the reading.
+fn Evidence.doubtful_share(self, output: Int, reading: F64, scheme: Scheme) -> F64 {
+  change = @changes[output]
+
+  // An output that moves in coarse jumps may stand still, and leave no bend at all.
+  if change == 0.0 { return 1.0 }
+  min(scaling_margin * (@bends[output] / change) * (reading / change).powi(scheme.order), 1.0)
 }
 
 pub fn Evidence.judge(self, allowances: [F64]) -> SpotCheck {

@@ -254,7 +254,7 @@ test "a faint missed entry is let off by the noise or the tolerance" {
 
 test "a mismatch or an allowance that isn't a number counts against its output" {
   nan = F64.nan()
-  evidence = Evidence { mismatches: [nan, 1.0, 1.0], bends: [0.0; 3], has_moved: [true; 3] }
+  evidence = Evidence { mismatches: [nan, 1.0, 1.0], bends: [0.0; 3], changes: [1.0; 3] }
   expect evidence.judge([1.0, 1.0, nan]) == :incomplete([0, 2])
 }
 
@@ -294,6 +294,10 @@ test "a missed slope is noticed as often as README.md says" {
   expect Trial { scheme, missed: 1e-2 }.percent_noticed() >= 99.0
   expect Trial { scheme, missed: 1e-3 }.percent_noticed() >= 90.0
   expect Trial { scheme, missed: 1e-4 }.percent_noticed() == 0.0
+}
+
+test "so is one that cancels the known slope, and leaves the output nearly still" {
+  expect Trial { scheme: each(Scheme.all), missed: -1.0, curvature: 1.0 }.percent_noticed() >= 99.9
 }
 
 test "so is one along an input that's far smaller than the known one" {
