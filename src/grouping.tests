@@ -27,6 +27,10 @@ test "symmetry lets a Hessian's inputs share an output that depends on everythin
   expect Grouping.new(samples.arrowhead(10_000), :hessian).count == 2
 }
 
+test "a hub that comes last doesn't take a pass over the inputs for each spoke" {
+  expect Grouping.new(samples.arrowhead(100_000), :hessian).count == 2
+}
+
 test "a mesh and a scattered pattern take fewer groups than the 7 and 6 of their own order" {
   expect Grouping.new(samples.grid(40), each(Kind.all)).count <= 6
   expect Grouping.new(samples.scattered(10_000, 1), :jacobian).count <= 5
