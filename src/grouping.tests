@@ -31,6 +31,16 @@ test "a hub that comes last doesn't take a pass over the inputs for each spoke" 
   expect Grouping.new(samples.arrowhead(100_000), :hessian).count == 2
 }
 
+// A pass for each input would run past stet's limit on a test's steps.
+test "a Hessian with few groups is planned quickly, wherever its hubs are" {
+  size = 100_000
+  hubs: List<Int> = each([0], [size / 2], [0, size - 1], [size - 3, size - 2, size - 1])
+  reach = each(0, 1)
+  rows = List.filled_by(size, input => hubs + [input, max(input - reach, 0)])
+  grouping = Grouping.new(Pattern.of_rows(size, rows).symmetric(), :hessian)
+  expect grouping.count <= hubs.size + 2 * reach + 1
+}
+
 test "a mesh and a scattered pattern take fewer groups than the 7 and 6 of their own order" {
   expect Grouping.new(samples.grid(40), each(Kind.all)).count <= 6
   expect Grouping.new(samples.scattered(10_000, 1), :jacobian).count <= 5
