@@ -30,18 +30,24 @@ pub fn Grouping.new(pattern: Pattern, kind: Kind) -> Grouping {
   claim keeps_apart(pattern, kind, result.group_of)
 
   columns = pattern.columns()
-  var best = group_greedily(pattern, kind, columns, List.filled(columns.size, 0))
+  own_order = List.filled(columns.size, 0)
 
-  // A Jacobian needs a group for each input of its longest row.
+  // A Jacobian needs a group for each input of its longest row, so no order could beat that.
   longest_row = pattern.longest_row()
-  if kind is :jacobian and best.count <= longest_row { return best }
+  if kind is :jacobian
+      and group_greedily(pattern, kind, columns, own_order, longest_row) is some(fewest) {
+    return fewest
+  }
 
-  busiest_first = group_greedily(pattern, kind, columns, columns.map(column => -column.size))
-  if busiest_first.count < best.count { best = busiest_first }
+  // This order goes first, to limit the others. Those can take a pass for each spoke of a hub.
+  busiest_first = columns.map(column => -column.size)
+  var best = group_greedily(pattern, kind, columns, busiest_first, columns.size)
+    else panic("each group has an input")
+  if group_greedily(pattern, kind, columns, own_order, best.count) is some(plain) { best = plain }
 
   if longest_row < min(best.count, saturation.max_groups) {
-    tiled = group_greedily(pattern, kind, columns, saturation.trial_groups(pattern, columns))
-    if tiled.count < best.count { best = tiled }
+    trial = saturation.trial_groups(pattern, columns)
+    if group_greedily(pattern, kind, columns, trial, best.count - 1) is some(tiled) { best = tiled }
   }
 
   best
@@ -87,12 +93,18 @@ pub spec fn lists_each_once(lists: [List<Int>], keys: [Int]) -> Bool {
 
 // Fills one group at a time with every input that still fits, taking those of lower rank first.
 // For a Jacobian that's the method of Curtis, Powell and Reid, and for a Hessian, Powell and
-// Toint's.
-fn group_greedily(pattern: Pattern, kind: Kind, columns: [List<Int>], ranks: [Int]) -> Grouping {
+// Toint's. Returns none as soon as it needs more than `most_groups`.
+fn group_greedily(
+  pattern: Pattern,
+  kind: Kind,
+  columns: [List<Int>],
+  ranks: [Int],
+  most_groups: Int,
+) -> Grouping? {
   proved require kind is :jacobian or pattern.output_count == pattern.input_count
   proved require columns.size == pattern.input_count
   proved require every entry in pattern.entries { columns[entry.input].has(entry.output) }
-  claim keeps_apart(pattern, kind, result.group_of)
+  claim if result is some(grouping) { keeps_apart(pattern, kind, grouping.group_of) }
 
   var waiting = List.filled_by(columns.size, input => input)
   waiting.sort_by_int(input => ranks[input])
@@ -105,6 +117,8 @@ fn group_greedily(pattern: Pattern, kind: Kind, columns: [List<Int>], ranks: [In
     // The groups so far keep the rule. Each pass places at least the first input that's waiting.
     invariant keeps_apart(pattern, kind, group_of)
     invariant are_waiting(waiting, group_of)
+
+    if group == most_groups { return none }
 
     var left_over = List<Int>()
     for at, input in waiting {
