@@ -62,6 +62,12 @@ test "rounding a nudged input doesn't spoil its slope" {
   expect one_by_one().estimate([1.1], x => [x[0]], Options { steps }).matrix().values == [1.0]
 }
 
+test "nor does rounding on the far side of a central difference" {
+  // Floats are twice as far apart below -1 as above it.
+  plan = Plan.for_jacobian(Pattern.banded(1, 0, 0), :central)
+  expect plan.estimate([-1.0], x => [x[0]], Options { steps: [1e-15] }).matrix().values == [1.0]
+}
+
 test "an estimate nudges each group in turn by its steps, and nothing else" {
   scheme = each(Scheme.all)
   var visited = List<List<F64>>()
