@@ -68,6 +68,28 @@ test "nor does rounding on the far side of a central difference" {
   expect plan.estimate([-1.0], x => [x[0]], Options { steps: [1e-15] }).matrix().values == [1.0]
 }
 
+type Exponent = Int where -60 <= it <= 60
+type Spacings = Int where -12 <= it <= 12
+
+test "an input's slope along itself is exactly 1, however near a power of two it is" (
+  exponent: Exponent,
+  from_power: Spacings,
+  step_size: Spacings,
+  is_negative: Bool,
+  scheme: Scheme,
+) {
+  power = (if is_negative { -1.0 } else { 1.0 }).ldexp(exponent)
+  spacing = power * F64.epsilon() / 2.0
+  (value, step) = (power + F64(from_power) * spacing, F64(step_size) * spacing)
+  plan = Plan.for_jacobian(Pattern.banded(1, 0, 0), scheme)
+  found = plan.estimate([value], x => [x[0]], Options { steps: [step] }) catch problem {
+    expect problem == :bad_step(0) and (value + step == value or value - step == value)
+    return
+  }
+
+  expect found.matrix().values == [1.0]
+}
+
 test "an estimate nudges each group in turn by its steps, and nothing else" {
   scheme = each(Scheme.all)
   var visited = List<List<F64>>()
