@@ -15,7 +15,7 @@
 7. I never get a matrix with a NaN or an infinity in it. I'm told which input or output was at fault.
 
 ## Other rules
-- A bad point or step is refused before the function is called. A step is bad if it's too small to change its input, or if two of them would overflow it. Probing takes a random share of each step, as little as a quarter, from the point and from one close by, and refuses the step if such a share is bad.
+- A bad point or step is refused before the function is called. A step is bad if it's too small to move its input both up and down, or if two of them would overflow it. Probing takes a random share of each step, as little as a quarter, from the point and from one close by, and refuses the step if such a share is bad.
 - An output that isn't finite at any point that's tried ends the estimate or the probing, even if the pattern gives it no entries.
 - Probing refuses a function whose outputs at one point differ by more than twice the declared noise, since they'd seem to depend on everything.
 - The spot check's tolerance is measured at the smallest step of any input, so one tiny step makes it stricter for every output.

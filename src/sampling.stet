@@ -14,7 +14,6 @@ pub table Scheme | calls_per_group: Size | calls_per_direction: Size | span: F64
 pub type Magnitude = F64 where it >= 0.0 and it.is_finite()
 
 // Returns a step for each input: the one that was given, or else one in proportion to the input.
-// Each is rounded to what adding it really changes, so that rounding doesn't spoil a slope.
 pub fn choose_steps(x: [F64], given: List<F64>?, relative_step: F64) -> List<F64> fails Problem {
   claim if succeeds { result.size == x.size }
   claim if succeeds {
@@ -30,7 +29,7 @@ pub fn choose_steps(x: [F64], given: List<F64>?, relative_step: F64) -> List<F64
   for input, value in x {
     if not value.is_finite() { fail :input_not_finite(input) }
     wanted = if given is some(steps) { steps[input] } else { relative_step * max(value.abs(), 1.0) }
-    step = (value + wanted) - value
+    step = exact_step(value, wanted)
 
     // No input is ever moved by more than two steps, in either direction.
     if step == 0.0 or not (value.abs() + 2.0 * step.abs()).is_finite() { fail :bad_step(input) }
@@ -38,6 +37,12 @@ pub fn choose_steps(x: [F64], given: List<F64>?, relative_step: F64) -> List<F64
   }
 
   chosen
+}
+
+// Rounds a step to what adding or subtracting it really changes, so that rounding doesn't spoil a
+// slope. It's measured away from 0, where floats may be further apart.
+pub fn exact_step(value: F64, wanted: F64) -> F64 {
+  ((value.abs() + wanted.abs()) - value.abs()).copysign(wanted)
 }
 
 // Returns between a quarter and all of each step. Its sign is kept, in case its input is at a

@@ -7,7 +7,7 @@ import random
 import ./matrix { Matrix }
 import ./pattern { Entry }
 import ./problem { Problem, describe_incomplete }
-import ./sampling { Magnitude, Scheme, evaluate, random_shares }
+import ./sampling { Magnitude, Scheme, evaluate, exact_step, random_shares }
 
 // A bend only samples an output's error, and its terms can happen to cancel. With this margin,
 // that raises a false alarm for about one in a million outputs that have no slope.
@@ -90,10 +90,9 @@ pub fn gather<E>(
   Evidence { mismatches, bends, changes }
 }
 
-// Each part is rounded to what adding it to x really changes.
 fn random_direction(x: [F64], steps: [F64], edit rng: random.Rng) -> List<F64> {
   shares = random_shares(steps, edit rng)
-  List.filled_by(x.size, input => (x[input] + shares[input]) - x[input])
+  List.filled_by(x.size, input => exact_step(x[input], shares[input]))
 }
 
 fn changes_along<E>(
