@@ -60,6 +60,15 @@ test "effects that cancel to within the declared noise are found by searching ag
   expect found.entries.all(entry => 0 <= entry.input - entry.output <= 1)
 }
 
+test "so are effects that cancel to within an output's own rounding" {
+  // Each effect is at least 13 times the spacing of floats at 1e10.
+  found = discover_pattern(
+    List.filled(5001, 1.0),
+    x => List.filled_by(5000, i => 1e10 + (x[i] - x[i + 1])),
+  )
+  expect found.entries.size == 10_000
+}
+
 test "declaring noise costs no calls if the second search finds nothing new" {
   truth = Pattern.banded(64, 1, 1)
   noises: List<Magnitude> = [0.0, 1e-9]
