@@ -69,6 +69,27 @@ test "so are effects that cancel to within an output's own rounding" {
   expect found.entries.size == 10_000
 }
 
+// The ways in which an output can be too coarse to show a small change.
+type Blur = declared_noise | large_offset | lost_digits | rounded
+
+fn blurred(blur: Blur, value: F64) -> F64 {
+  match blur {
+    :declared_noise => value
+    :large_offset => 1e10 + value
+    :lost_digits => (1e10 + value) - 1e10
+    :rounded => (value / 2e-6).round()
+  }
+}
+
+test "probing finds each plain slope of many outputs, whatever blurs them" (blur: Blur, seed: u8) {
+  found = discover_pattern(
+    List.filled(3001, 1.0),
+    x => List.filled_by(3000, i => blurred(blur, x[i] - x[i + 1])),
+    ProbeOptions { noise: if blur is :declared_noise { 1e-6 } else { 0.0 }, seed },
+  )
+  expect found == Pattern.of_rows(3001, List.filled_by(3000, i => [i, i + 1]))
+}
+
 test "declaring noise costs no calls if the second search finds nothing new" {
   truth = Pattern.banded(64, 1, 1)
   noises: List<Magnitude> = [0.0, 1e-9]
