@@ -3,7 +3,7 @@
 ## Open questions about the spec
 - **What is the function behind a Hessian?** I took it to be the gradient. A function that returns one number yields one number a call, so no grouping could recover ten thousand second derivatives from a handful of its calls. Hessians from values alone aren't offered.
 - **Does the announced number of calls include the spot check?** I took it that it does. Probing for a pattern isn't included, since its cost depends on what it finds.
-- **How sure must probing be of a noisy function?** Rule 6 says that it finds each visible slope, but two effects can cancel to within the declared noise. I have it search again only while it's still finding entries, so it can miss a lone pair by chance (README.md has the rate). More searches would make that rarer, at a cost in calls.
+- **How sure must probing be of a noisy or coarse function?** Rule 6 says that it finds each visible slope, but two effects can cancel to within the noise or the rounding. It searches twice, and six times if the second search adds anything, so it can miss a lone pair by chance (README.md has the rates). Always searching six times would nearly end that, for three times the calls.
 
 ## Rules that must always hold
 1. In a Jacobian plan, no two inputs in a group affect the same output.

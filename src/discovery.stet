@@ -14,9 +14,9 @@ const relative_step = 1e-4
 // Splitting in 4 takes as few calls as halving does on a band, and fewer on a dense output.
 const parts_per_block = 4
 
-// A search misses two effects that cancel to within the noise, which is one pair in twenty if the
-// noise is a hundredth of each. So a noisy function may be searched this many more times.
-const noisy_retries = 4
+// A search misses two effects that cancel to within an output's noise or rounding, which is one
+// pair in twenty if that's a hundredth of each. So a function may be searched this many more times.
+const retries = 4
 
 pub data ProbeOptions {
   // How far to nudge each input. A negative step nudges it downward.
@@ -97,10 +97,7 @@ fn choose_sites(x: [F64], options: ProbeOptions) -> List<Site> fails Problem {
   offsets = random_shares(steps, edit rng)
   nearby = List.filled_by(x.size, input => x[input] + offsets[input])
   var sites: List<Site> = [site_at(nearby, steps, edit rng), site_at(x, steps, edit rng)]
-  if options.noise > 0.0 {
-    for _ in 0..noisy_retries { sites.push(site_at(x, steps, edit rng)) }
-  }
-
+  for _ in 0..retries { sites.push(site_at(x, steps, edit rng)) }
   sites
 }
 
@@ -109,7 +106,9 @@ fn site_at(point: [F64], whole_steps: [F64], edit rng: random.Rng) -> Site fails
   Site { point, steps: choose_steps(point, random_shares(whole_steps, edit rng), relative_step) }
 }
 
-// Adds what the outputs respond to at each site in turn, until one after the first adds nothing.
+// Adds what the outputs respond to at each site in turn. It stops at the second if that adds
+// nothing. Otherwise searches of this function miss entries, and one that adds none may just be
+// unlucky.
 fn probe<E>(
   f: fn([F64]) -> List<F64> fails E,
   sites: [Site],
@@ -121,7 +120,7 @@ fn probe<E>(
     size_before = known.entries.size
     responses = search(f, site, known, outputs, noise)
     known = Pattern.new(known.output_count, known.input_count, known.entries + responses)
-    if at > 0 and known.entries.size == size_before { break }
+    if at == 1 and known.entries.size == size_before { break }
   }
 
   known
