@@ -197,6 +197,23 @@ test "declared noise is let off, even if it all goes into the slopes and leaves 
   expect found.check == :passed
 }
 
+test "so is noise at the point itself, which goes into every slope of a long row" {
+  // The check's calls happen to be off by as much as the first, so they show no bend.
+  plan = Plan.for_jacobian(Pattern.of_rows(100, [List.filled_by(100, input => input)]))
+  var calls = 0
+  found = plan.estimate(
+    List.filled(100, 0.0),
+    x => {
+      error = if 1 <= calls <= plan.groups.size { -1e-9 } else { 1e-9 }
+      calls += 1
+      [x.sum() + error]
+    },
+    Options { noise: 1e-9 },
+  )
+
+  expect found.check == :passed
+}
+
 test "a Hessian's small output isn't blamed for the rounding in a large one" {
   pattern = Pattern.banded(200, 1, 1)
   found = Plan.for_hessian(pattern, each(Scheme.all)).estimate(random_point(200, 5), x => {
