@@ -214,6 +214,48 @@ test "so is noise at the point itself, which goes into every slope of a long row
   expect found.check == :passed
 }
 
+type Sign = Int where -1 <= it <= 1
+type RowLength = Int where 1 <= it <= 150
+
+test "a complete pattern passes however its declared noise falls, and however long its rows" (
+  length: RowLength,
+  kind: Kind,
+  scheme: Scheme,
+  at_point: Sign,
+  ahead: Sign,
+  behind: Sign,
+  in_check: Sign,
+) {
+  pattern = Pattern.banded(length, length, length)
+  plan = if kind is :hessian {
+    Plan.for_hessian(pattern, scheme)
+  } else {
+    Plan.for_jacobian(pattern, scheme)
+  }
+
+  var calls = 0
+  found = plan.estimate(
+    List.filled(length, 0.0),
+    x => {
+      calls += 1
+      sign = if calls == 1 {
+        at_point
+      } else if calls > 1 + plan.groups.size * scheme.calls_per_group {
+        in_check
+      } else if x.sum() > 0.0 {
+        ahead
+      } else {
+        behind
+      }
+
+      List.filled(length, x.sum() + F64(sign) * 1e-6)
+    },
+    Options { noise: 1e-6, steps: List.filled(length, 1e-3) },
+  )
+
+  expect found.check == :passed
+}
+
 test "a Hessian's small output isn't blamed for the rounding in a large one" {
   pattern = Pattern.banded(200, 1, 1)
   found = Plan.for_hessian(pattern, each(Scheme.all)).estimate(random_point(200, 5), x => {
