@@ -127,10 +127,10 @@ pub fn Evidence.allowances(
   tolerance: Magnitude,
   noise: Magnitude,
 ) -> List<F64> {
+  noises = outputs.map(value => F64.epsilon() * value.abs() + noise)
   var errors = List.filled_by(
     outputs.size,
-    output => bend_margin * @bends[output]
-      + noise_margin * (F64.epsilon() * outputs[output].abs() + noise),
+    output => bend_margin * @bends[output] + noise_margin * noises[output],
   )
 
   // Only the changes that were read from an output are in doubt, and not what's mirrored to it.
@@ -146,17 +146,25 @@ pub fn Evidence.allowances(
   // A slope carries the error of the output that it was read from, which in a Hessian may be
   // another. These errors are mostly independent, so they add up as squares.
   var combined = copy errors, relative = List.filled(outputs.size, 0.0)
+
+  // But the noise at the point is in every forward slope, so a long row has to allow for the worst
+  // that noise can do, at both ends of each difference.
+  var worst_noise = noises.map(each_end => 2.0 * each_end)
   for at, entry in slopes.pattern.entries {
     source = sources[at]
-    error = errors[source.output] * (steps[entry.input] / steps[source.input])
-    combined[entry.output] = combined[entry.output].hypot(error)
+    step_ratio = (steps[entry.input] / steps[source.input]).abs()
+    combined[entry.output] = combined[entry.output].hypot(errors[source.output] * step_ratio)
+    worst_noise[entry.output] += 2.0 * noises[source.output] * step_ratio
 
     // The prediction is rounded too.
     leeway = tolerance * smallest_step + noise_margin * F64.epsilon() * steps[entry.input].abs()
     relative[entry.output] += leeway * slopes.values[at].abs()
   }
 
-  List.filled_by(outputs.size, output => combined[output] + relative[output])
+  List.filled_by(
+    outputs.size,
+    output => max(combined[output], worst_noise[output]) + relative[output],
+  )
 }
 
 // Returns how much of an output's change for a group may be error that its bends understate. They
