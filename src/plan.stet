@@ -57,6 +57,7 @@ pub type Estimate {
 pub fn Estimate.matrix(self) -> read Matrix fails Problem {
   claim fails == (@check is :incomplete(_))
   claim if @check is :incomplete(named) { fails :incomplete_pattern(named) }
+  claim if succeeds { identical(result, @unchecked_matrix) }
 
   if @check is :incomplete(outputs) { fail :incomplete_pattern(outputs) }
   @unchecked_matrix
@@ -175,6 +176,13 @@ pub fn Plan.estimate<E>(
     }
   }
 
+  // It returns those slopes and outputs, untouched.
+  claim if succeeds {
+    any Plan.recover(_, _, _, outputs, _) returned found {
+      identical(result.unchecked_matrix, found) and identical(result.outputs, outputs)
+    }
+  }
+
   claim if succeeds { result.unchecked_matrix.pattern.entries == @pattern.entries }
   claim if succeeds { (result.check is :skipped) == (@check_directions == 0) }
   claim if succeeds and @check_directions > 0 {
@@ -239,6 +247,9 @@ fn Plan.recover<E>(
   claim before Plan.read_group(_, group) { group == Plan.read_group.calls.size }
   claim if succeeds { Plan.read_group.calls.size == @groups.size }
 
+  // Each slope that's returned is the one that its group's reading gave.
+  claim if succeeds { keeps_readings(self, result.values) }
+
   // An entry that no group revealed would stay a NaN, which a matrix refuses.
   var slopes = List.filled(@pattern.entries.size, F64.nan())
   for group, inputs in @groups {
@@ -246,6 +257,9 @@ fn Plan.recover<E>(
 
     // Entries with one source are set by the same reading, so they never differ.
     invariant agrees_by_source(slopes, @sources)
+
+    invariant every Plan.read_group(_, earlier) returned _ { earlier < group }
+    invariant keeps_readings(self, slopes)
 
     ahead = evaluate(f, nudged(x, inputs, steps, 1.0), outputs.size)
     match @scheme {
@@ -287,6 +301,15 @@ spec fn was_evaluated(
           if inputs.has(input) { value + multiple * steps[input] } else { value },
         )
       }
+  }
+}
+
+// The slopes that each reading has set are still as it left them.
+spec fn keeps_readings(plan: Plan, slopes: [F64]) -> Bool {
+  every Plan.read_group(_, group, _, _, _, left) returned _ {
+    left.size == slopes.size and every at, source in plan.sources {
+      if plan.grouping.group_of[source.input] == group { identical(slopes[at], left[at]) }
+    }
   }
 }
 
