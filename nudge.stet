@@ -32,6 +32,10 @@ pub fn jacobian<E>(
   f: fn([F64]) -> List<F64> fails E,
   pattern: Pattern? = none,
 ) -> (Plan, Estimate) fails E | Problem {
+  claim if succeeds {
+    result.0.kind is :jacobian and is_estimate_of(result.0, result.1)
+  }
+
   // A pattern that's given is used as it is, and costs just the calls that its plan announces.
   claim if succeeds and pattern is some(given) {
     result.0.pattern.entries == given.entries and sampling.evaluate.calls.size == result.0.calls()
@@ -48,11 +52,19 @@ pub fn hessian<E>(
   gradient: fn([F64]) -> List<F64> fails E,
   pattern: Pattern? = none,
 ) -> (Plan, Estimate) fails E | Problem {
+  claim if succeeds {
+    result.0.kind is :hessian and is_estimate_of(result.0, result.1)
+  }
+
   claim if succeeds and pattern is not none { sampling.evaluate.calls.size == result.0.calls() }
 
   planned = Plan.for_hessian(pattern else discover(x, gradient))
   estimate = planned.estimate(x, gradient)
   (planned, estimate)
+}
+
+spec fn is_estimate_of(planned: Plan, estimate: Estimate) -> Bool {
+  any Plan.estimate(used) returned found { identical(used, planned) and identical(found, estimate) }
 }
 
 // Probes f for its pattern. It finds the entries that show at x or close to it, but not a branch of

@@ -164,6 +164,10 @@ pub fn Pattern.columns(self) -> List<List<Int>> {
 pub fn Pattern.union(self, other: Pattern) -> Pattern fails Problem {
   claim fails == (@output_count != other.output_count or @input_count != other.input_count)
   claim if succeeds {
+    result.output_count == @output_count and result.input_count == @input_count
+  }
+
+  claim if succeeds {
     every entry: Entry {
       result.entries.has(entry) == (@entries.has(entry) or other.entries.has(entry))
     }

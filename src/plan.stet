@@ -69,6 +69,8 @@ pub fn Plan.for_jacobian(
   check_directions: Size = default_check_directions,
 ) -> Plan {
   claim identical(result.pattern.entries, pattern.entries)
+  claim result.pattern.output_count == pattern.output_count
+    and result.pattern.input_count == pattern.input_count
   claim result.sources == pattern.entries
   claim result.kind is :jacobian
     and result.scheme == scheme
@@ -98,6 +100,11 @@ pub fn Plan.for_hessian(
     result.kind is :hessian
       and result.scheme == scheme
       and result.check_directions == check_directions
+  }
+
+  claim if succeeds {
+    result.pattern.output_count == pattern.output_count
+      and result.pattern.input_count == pattern.input_count
   }
 
   // It has the given entries and their mirror images.
