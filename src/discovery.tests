@@ -114,6 +114,19 @@ test "a branch that ends just past the point is found" {
   expect discover_pattern([-1e-6], x => [min(x[0], 0.0)]).has(0, 0)
 }
 
+test "there are six searches if the second adds an entry, and otherwise two" {
+  // Only a search from -1e-6 itself sees the slope. Two calls come first, and each search makes
+  // two.
+  (value, searches) = each((-1e-6, 6), (-1.0, 2))
+  var calls = 0
+  _ = discover_pattern([value], x => {
+    calls += 1
+    [min(x[0], 0.0)]
+  })
+
+  expect calls == 2 + 2 * searches
+}
+
 test "a branch that's taken elsewhere needs a point of its own" {
   here = discover_pattern([1.0, 0.0], x => [max(x[0], x[1])])
   there = discover_pattern([0.0, 1.0], x => [max(x[0], x[1])])
