@@ -4,6 +4,9 @@
 - **What is the function behind a Hessian?** I took it to be the gradient. A function that returns one number yields one number a call, so no grouping could recover ten thousand second derivatives from a handful of its calls. Hessians from values alone aren't offered.
 - **Does the announced number of calls include the spot check?** I took it that it does. Probing for a pattern isn't included, since its cost depends on what it finds.
 - **How sure must probing be of a noisy or coarse function?** Rule 6 says that it finds each visible slope, but two effects can cancel to within the noise or the rounding. It searches twice, and six times if the second search adds anything, so it can miss a lone pair by chance (README.md has the rates). Always searching six times would nearly end that, for three times the calls.
+- **Should a spot check that couldn't have seen a missed entry say `:passed`?** It does today. That happens when an output's noise, rounding or sharp bend is as large as its change: an F32 function at default steps passes with slopes of 0, and `x[0] + x[1]` at `[1e6, 1]` passes without its second entry. So does a Jacobian's output that stands still in the check. A fourth verdict could name such outputs as unchecked, but every caller would have to handle it, and it would name harmless ones too, such as `a * b` at 0.
+- **Should a declared noise choose the default steps?** It doesn't, so a noise of 1e-6 with default steps gives slopes that mean nothing, and the check passes. Larger steps would mend that, but the right size depends on the function's curvature, and they could cross a bound that the user relies on.
+- **Is the spot check worth more calls?** At four calls it has to tell a missed entry from curvature by sampling, so it errs both ways (README.md has the cases). Nudging random halves of each group again would need no tolerance, but would take several more calls for each group.
 
 ## Rules that must always hold
 1. In a Jacobian plan, no two inputs in a group affect the same output.
@@ -19,9 +22,11 @@
 - An output that isn't finite at any point that's tried ends the estimate or the probing, even if the pattern gives it no entries.
 - Probing refuses a function whose outputs at one point differ by more than twice the declared noise, since they'd seem to depend on everything.
 - The spot check's tolerance is measured at the smallest step of any input, so one tiny step makes it stricter for every output.
-- An output that stands still during the spot check is named if slopes that were mirrored to it say that it should move. Slopes that were read from that output itself are put down to coarse rounding, so a Jacobian's check never names it.
+- An output that stands still during the spot check is named if slopes that were mirrored to it say that it should move. Slopes that were read from that output itself are put down to coarse rounding, so a Jacobian's check never names it. One that bends, and moves far less in the check than for its groups, is let off in the same way.
+- An output is named if the spot check's own arithmetic gives a NaN, as it can in a Hessian whose steps are over 1e308 times apart.
 - The same function, point and options give the same answer. The random numbers come only from the seed, which is 0 unless it's given.
 - A Hessian's matrix has both triangles. Its diagonal isn't added to the pattern for you.
+- Planning passes over the pattern about once for each group. So a Jacobian with an output that depends on every input takes quadratic time to plan, as it does to estimate.
 - An input that no output depends on is still nudged, with the first group.
 - `Matrix.get` outside the matrix's shape, a product with a vector of the wrong size, and a negative size, tolerance or noise are the caller's mistakes, and panic.
 - The message for an incomplete pattern lists its first ten outputs. The failure itself holds them all.
