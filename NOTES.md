@@ -1,23 +1,21 @@
 # Notes
 
 ## Open questions about the spec
-- **What is the function behind a Hessian?** I took it to be the gradient. A function that returns one number yields one number a call, so no grouping could recover ten thousand second derivatives from a handful of its calls. Hessians from values alone aren't offered.
-- **Does the announced number of calls include the spot check?** I took it that it does. Probing for a pattern isn't included, since its cost depends on what it finds.
-- **How sure must probing be of a noisy or coarse function?** Rule 6 says that it finds each visible slope, but two effects can cancel to within the noise or the rounding. It searches twice, and six times if the second search adds anything, so it can miss a lone pair by chance (README.md has the rates). Always searching six times would nearly end that, for three times the calls.
 - **Should a spot check that couldn't have seen a missed entry say `:passed`?** It does today. That happens when an output's noise, rounding or sharp bend is as large as its change: an F32 function at default steps passes with slopes of 0, and `x[0] + x[1]` at `[1e6, 1]` passes without its second entry. So does a Jacobian's output that stands still in the check. A fourth verdict could name such outputs as unchecked, but every caller would have to handle it, and it would name harmless ones too, such as `a * b` at 0.
-- **Should a declared noise choose the default steps?** It doesn't, so a noise of 1e-6 with default steps gives slopes that mean nothing, and the check passes. Larger steps would mend that, but the right size depends on the function's curvature, and they could cross a bound that the user relies on.
-- **Is the spot check worth more calls?** At four calls it has to tell a missed entry from curvature by sampling, so it errs both ways (README.md has the cases). Nudging random halves of each group again would need no tolerance, but would take several more calls for each group.
 
 ## Rules that must always hold
 1. In a Jacobian plan, no two inputs in a group affect the same output.
 2. In a Hessian plan, no entry is read from an output that another input of the same group also affects, and the matrix is exactly symmetric.
 3. Each pattern entry is recovered exactly once.
-4. My function is called exactly as often as the plan announced.
+4. My function is called exactly as often as the plan announced. That includes the spot check, but not probing.
 5. A failed spot check names the outputs whose patterns appear incomplete, and I can't use that matrix by accident.
-6. A pattern holds just the entries that I gave it. Probing finds each input that has a visible slope at my point.
+6. A pattern holds just the entries that I gave it. Probing finds each input that has a visible slope at my point, except that it may miss a canceling pair or a one-sided slope by chance, at README.md's rates.
 7. I never get a matrix with a NaN or an infinity in it. I'm told which input or output was at fault.
 
 ## Other rules
+- The function behind a Hessian is its gradient. Hessians from values alone aren't offered.
+- Declared noise doesn't choose the steps.
+- The spot check takes two calls for each direction, or three with `:central`, and no more. The false alarms that README.md lists are its limits.
 - A bad point or step is refused before the function is called. A step is bad if it's too small to move its input both up and down, or if two of them would overflow it. Probing takes a random share of each step, as little as a quarter, from the point and from one close by, and refuses the step if such a share is bad.
 - An output that isn't finite at any point that's tried ends the estimate or the probing, even if the pattern gives it no entries.
 - Probing refuses a function whose outputs at one point differ by more than twice the declared noise, since they'd seem to depend on everything.
