@@ -1,3 +1,4 @@
+import random
 import ./samples { Index }
 
 test "each input is in one group, and shares no output there" (pairs: List<(Index, Index)>) {
@@ -54,4 +55,47 @@ test "a pattern may need more groups than the trial ones" {
   }
 
   expect Grouping.new(Pattern.of_rows(70, rows), :jacobian).count == 70
+}
+
+test "a Hessian keeps its inputs' own order if that takes fewer groups than the others" {
+  pairs = Pattern.of_rows(5, [[1], [2, 3], [4], [4], []])
+  expect Grouping.new(pairs.union(Pattern.banded(5, 0, 0)).symmetric(), :hessian).count <= 3
+}
+
+// A slow model, which counts the groups if each in turn takes every input that fits, in this order.
+fn groups_in_order(pattern: Pattern, kind: Kind, order: [Int]) -> Int {
+  var grouped = Set<Int>(), count = 0
+  while grouped.size < order.size {
+    // A Hessian needs nothing more from an output whose own input is in an earlier group.
+    needed = List
+      .filled_by(pattern.output_count, output => output)
+      .filter(output => kind is :jacobian or not grouped.has(output))
+
+    var group = List<Int>()
+    for input in order {
+      affected = needed.filter(output => pattern.has(output, input))
+      clashes = group.any(other => affected.any(output => pattern.has(output, other)))
+      if not grouped.has(input) and not clashes { group.push(input) }
+    }
+
+    grouped.extend(group)
+    count += 1
+  }
+
+  count
+}
+
+test "no plan takes more groups than its inputs' own order, or the busiest first" {
+  kind = each(Kind.all)
+  var rng = random.new(1)
+  for _ in 0..500 {
+    given = Pattern.of_rows(8, List.filled_by(8, output => [output, rng.below(8), rng.below(8)]))
+    pattern = if kind is :hessian { given.symmetric() } else { given }
+    own_order = List.filled_by(8, input => input)
+    busiest_first =
+      own_order.sorted_by(input => -pattern.entries.count(entry => entry.input == input))
+    count = Grouping.new(pattern, kind).count
+    expect count <= groups_in_order(pattern, kind, own_order)
+    expect count <= groups_in_order(pattern, kind, busiest_first)
+  }
 }
