@@ -53,7 +53,7 @@ pub type Estimate {
   pub readonly unchecked_matrix: Matrix,
 }
 
-// Returns the slopes, unless the spot check failed.
+// Returns the slopes, unless the spot check failed. One that's inconclusive or skipped hasn't.
 pub fn Estimate.matrix(self) -> read Matrix fails Problem {
   claim fails == (@check is :incomplete(_))
   claim if @check is :incomplete(named) { fails :incomplete_pattern(named) }
@@ -219,7 +219,8 @@ pub fn Plan.estimate<E>(
     spot_check.gather(f, x, outputs, steps, slopes, @scheme, @check_directions, options.seed)
   allowances =
     evidence.allowances(outputs, steps, slopes, @sources, @scheme, options.tolerance, options.noise)
-  Estimate { outputs, check: evidence.judge(allowances), unchecked_matrix: slopes }
+  could_tell = evidence.could_tell(x, steps, slopes, allowances)
+  Estimate { outputs, check: evidence.judge(allowances, could_tell), unchecked_matrix: slopes }
 }
 
 // Nudges each group in turn from x, where f returned `outputs`.

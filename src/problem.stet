@@ -42,8 +42,12 @@ Problem is Shown {
 }
 
 pub fn describe_incomplete(outputs: [Int]) -> Text {
+  "the pattern appears incomplete for these outputs: {list_outputs(outputs)}"
+}
+
+pub fn list_outputs(outputs: [Int]) -> Text {
   listed = outputs.first_items(outputs_to_print).map(output => "{output}").join(", ")
   unlisted = outputs.size - outputs_to_print
   rest = if unlisted > 0 { " and {unlisted} more" } else { "" }
-  "the pattern appears incomplete for these outputs: {listed}{rest}"
+  "{listed}{rest}"
 }

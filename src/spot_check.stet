@@ -6,7 +6,7 @@
 import random
 import ./matrix { Matrix }
 import ./pattern { Entry }
-import ./problem { Problem, describe_incomplete }
+import ./problem { Problem, describe_incomplete, list_outputs }
 import ./sampling { Magnitude, Scheme, evaluate, exact_step, random_shares }
 
 // A bend only samples an output's error, and its terms can happen to cancel. With this margin,
@@ -23,14 +23,29 @@ const scaling_margin = 8.0
 // How many times its rounding and noise an output may be off by.
 const noise_margin = 8.0
 
-// If it's incomplete, it names the outputs whose patterns appear so, in increasing order.
-pub type SpotCheck = passed | incomplete(List<Int>) | skipped
+// How many times its output's allowance a missed slope's effect has to be, for the check to count
+// on noticing it. One that's credited to another input only shows in the gap between their two
+// shares, and may double the slope that it's measured by. So it hides if that gap is under 2 / 32,
+// as it is in both of two directions about one time in 40.
+const detection_margin = 32.0
+
+// No mismatch under this can be seen, even if an allowance underflows to 0.
+const smallest_float = F64.smallest_normal() * F64.epsilon()
+
+// Outputs are named in increasing order.
+pub type SpotCheck =
+  | passed
+  | incomplete(List<Int>)    // The outputs whose patterns appear so.
+  | inconclusive(List<Int>)  // The outputs in which a missed slope could well have been overlooked.
+  | skipped
 
 pub SpotCheck is Shown {
   fn text(self) -> Text {
     match self {
       :passed => "passed"
       :incomplete(outputs) => describe_incomplete(outputs)
+      :inconclusive(outputs) =>
+        "the spot check couldn't tell for these outputs: {list_outputs(outputs)}"
       :skipped => "skipped"
     }
   }
@@ -178,14 +193,51 @@ fn Evidence.doubtful_share(self, output: Int, reading: F64, scheme: Scheme) -> F
   min(scaling_margin * (@bends[output] / change) * (reading / change).powi(scheme.order), 1.0)
 }
 
-pub fn Evidence.judge(self, allowances: [F64]) -> SpotCheck {
-  // It names just the outputs that are off by too much, and passes only if there are none.
+// Says for each output whether the check would have noticed a missed slope as large as its largest,
+// along any input.
+pub fn Evidence.could_tell(
+  self,
+  x: [F64],
+  steps: [F64],
+  slopes: Matrix,
+  allowances: [F64],
+) -> List<Bool> {
+  // This stays none for an output with no entries.
+  var largest_slopes = List<F64?>.filled(allowances.size, none)
+  for at, entry in slopes.pattern.entries {
+    so_far = largest_slopes[entry.output] else 0.0
+    largest_slopes[entry.output] = max(so_far, slopes.values[at].abs())
+  }
+
+  // A share of a step is rounded to a float near its input, which can take all of a tiny one.
+  reaches = List.filled_by(x.size, input => steps[input].abs() - F64.epsilon() * x[input].abs())
+  least_reach = reaches.min() else 0.0
+
+  List.filled_by(allowances.size, output => match largest_slopes[output] {
+    // Its predicted change is 0, so a move that's only behind the point shows as a mismatch.
+    none => @changes[output] == 0.0 and @mismatches[output] == 0.0
+    some(largest) => largest > 0.0
+      and largest * least_reach > detection_margin * (allowances[output] + smallest_float)
+  })
+}
+
+pub fn Evidence.judge(self, allowances: [F64], could_tell: [Bool]) -> SpotCheck {
+  // It names just the outputs that are off by too much. If there are none, it names just those for
+  // which it couldn't tell, and it passes only if there are none of those either.
+  spec all_fit = every output, mismatch in @mismatches { mismatch <= allowances[output] }
+
   claim match result {
-    :passed => every output, mismatch in @mismatches { mismatch <= allowances[output] }
-    :incomplete(named) => not named.is_empty() and every output: Int {
+    :passed => all_fit and every is_clear in could_tell { is_clear }
+    :incomplete(named) => not named.is_empty() and named.is_sorted() and every output: Int {
       named.has(output)
         == (0 <= output < @mismatches.size and not (@mismatches[output] <= allowances[output]))
     }
+    :inconclusive(named) => all_fit
+      and not named.is_empty()
+      and named.is_sorted()
+      and every output: Int {
+        named.has(output) == (0 <= output < could_tell.size and not could_tell[output])
+      }
     :skipped => false
   }
 
@@ -195,5 +247,12 @@ pub fn Evidence.judge(self, allowances: [F64]) -> SpotCheck {
     if not (mismatch <= allowances[output]) { named.push(output) }
   }
 
-  if named.is_empty() { :passed } else { :incomplete(named) }
+  if not named.is_empty() { return :incomplete(named) }
+
+  var unclear = List<Int>()
+  for output, is_clear in could_tell {
+    if not is_clear { unclear.push(output) }
+  }
+
+  if unclear.is_empty() { :passed } else { :inconclusive(unclear) }
 }

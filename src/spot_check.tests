@@ -51,6 +51,8 @@ test "equal steps find a missed entry that default ones are too unequal to show"
   expect found.check == :incomplete([0])
 }
 
+fn first_outputs(count: Size) -> List<Int> { List.filled_by(count, output => output) }
+
 test "a tiny step, or no tolerance, doesn't get an output blamed for the prediction's rounding" {
   plan = Plan.for_jacobian(Pattern.banded(500, 0, 0), each(Scheme.all))
   step = each(0.7, -0.7)
@@ -60,7 +62,7 @@ test "a tiny step, or no tolerance, doesn't get an output blamed for the predict
     x => List.filled_by(500, i => x[i] * F64(i) / 7.0),
     Options { steps, tolerance: each(1e-4, 0.0) },
   )
-  expect found.check == :passed
+  expect found.check == :inconclusive(first_outputs(500))
 }
 
 test "a Hessian's missed entry names both its outputs, and at most their neighbors" (
@@ -113,21 +115,22 @@ fn awkward(kind: Awkward, a: F64, b: F64) -> F64 {
   }
 }
 
-test "a complete pattern passes, however awkward the function" {
+test "a complete pattern isn't blamed, however awkward the function" {
   kind = each(Awkward.all)
   point = each(List.filled(500, 0.0), random_point(500, 4))
   plan = Plan.for_jacobian(Pattern.banded(500, 1, 0), each(Scheme.all))
   found = plan.estimate(point, x => List.filled_by(500, i => awkward(kind, x[i], x[max(i - 1, 0)])))
-  expect found.check == :passed
+  expect found.check is :passed | :inconclusive(_)
+  if kind is :steep | :tiny | :huge { expect found.check == :passed }
 }
 
-test "squared differences pass at a point where the inputs are all equal" {
+test "squared differences aren't blamed at a point where the inputs are all equal" {
   plan = Plan.for_jacobian(Pattern.banded(1000, 1, 0))
   found = plan.estimate(
     List.filled(1000, 0.5),
     x => List.filled_by(1000, i => (x[i] - x[max(i - 1, 0)]).powi(2)),
   )
-  expect found.check == :passed
+  expect found.check == :inconclusive(first_outputs(1000))
 }
 
 type Power = Int where 2 <= it <= 6
@@ -135,7 +138,7 @@ type Weight = Int where -3 <= it <= 3
 type Decades = Int where 0 <= it <= 12
 
 // Such a function doesn't bend, or change at all, along a direction whose weighted sum is 0.
-test "a complete pattern passes for any power of a weighted sum, however near 0 that is" (
+test "a complete pattern isn't blamed for any power of a weighted sum, however near 0 that is" (
   power: Power,
   a: Weight,
   b: Weight,
@@ -150,10 +153,10 @@ test "a complete pattern passes for any power of a weighted sum, however near 0 
     (sum + offset).powi(power)
   }))
 
-  expect found.check == :passed
+  expect found.check is :passed | :inconclusive(_)
 }
 
-test "so does the Hessian of springs that are slack at rest, even if they only pull" {
+test "nor is the Hessian of springs that are slack at rest, even if they only pull" {
   (scheme, least_stretch) = (each(Scheme.all), each(-1.0, 0.0))
   pattern = Pattern.of_rows(4000, List.filled_by(4000, i => [i, i ^ 1]))
   found = Plan.for_hessian(pattern, scheme).estimate(List.filled(4000, 0.5), x => {
@@ -163,21 +166,21 @@ test "so does the Hessian of springs that are slack at rest, even if they only p
     })
   })
 
-  expect found.check == :passed
+  expect found.check == :inconclusive(first_outputs(4000))
 }
 
-test "a Hessian passes though its inputs' sizes are far apart" {
+test "a Hessian isn't blamed though its inputs' sizes are far apart" {
   // A slope that's read along a small input has that step's error, magnified by a large one's step.
   pattern = Pattern.banded(200, 1, 1)
   point = List.filled_by(200, i => F64(i).sin() * if i % 2 == 0 { 1.0 } else { 1e6 })
   found = Plan.for_hessian(pattern, each(Scheme.all)).estimate(point, x => linear(pattern, x))
-  expect found.check == :passed
+  expect found.check is :passed | :inconclusive(_)
 }
 
 test "a Hessian's output isn't blamed for being too large to show its slope" {
   offset = each(1e13, -1e13)
   plan = Plan.for_hessian(Pattern.banded(2, 1, 1), each(Scheme.all))
-  expect plan.estimate([1.0, 2.0], x => [offset + x[1], x[0]]).check == :passed
+  expect plan.estimate([1.0, 2.0], x => [offset + x[1], x[0]]).check == :inconclusive([0])
 }
 
 test "declared noise is let off, even if it all goes into the slopes and leaves no bend" {
@@ -194,7 +197,7 @@ test "declared noise is let off, even if it all goes into the slopes and leaves 
     Options { noise: 1e-6 },
   )
 
-  expect found.check == :passed
+  expect found.check == :inconclusive(first_outputs(200))
 }
 
 test "so is noise at the point itself, which goes into every slope of a long row" {
@@ -211,13 +214,13 @@ test "so is noise at the point itself, which goes into every slope of a long row
     Options { noise: 1e-9 },
   )
 
-  expect found.check == :passed
+  expect found.check == :inconclusive([0])
 }
 
 type Sign = Int where -1 <= it <= 1
 type RowLength = Int where 1 <= it <= 150
 
-test "a complete pattern passes however its declared noise falls, and however long its rows" (
+test "a complete pattern isn't blamed however its declared noise falls, and however long its rows" (
   length: RowLength,
   kind: Kind,
   scheme: Scheme,
@@ -253,7 +256,8 @@ test "a complete pattern passes however its declared noise falls, and however lo
     Options { noise: 1e-6, steps: List.filled(length, 1e-3) },
   )
 
-  expect found.check == :passed
+  expect found.check is :passed | :inconclusive(_)
+  if length <= 10 and at_point == in_check { expect found.check == :passed }
 }
 
 test "a Hessian's small output isn't blamed for the rounding in a large one" {
@@ -264,7 +268,7 @@ test "a Hessian's small output isn't blamed for the rounding in a large one" {
     gradient
   })
 
-  expect found.check == :passed
+  expect found.check is :passed | :inconclusive(_)
 }
 
 test "a function that isn't a gradient fails a Hessian's check" {
@@ -278,9 +282,13 @@ test "an output that stands still is named if its mirror image says that it shou
   expect found.check == :incomplete([0])
 }
 
-test "an output that really is constant passes a Hessian's check" {
-  plan = Plan.for_hessian(Pattern.banded(2, 1, 1), each(Scheme.all))
-  expect plan.estimate([1.0, 2.0], x => [3.0, x[1] * x[1]]).check == :passed
+test "an output that really is constant passes a Hessian's check, if it has no entries" {
+  (pattern, expected) = each(
+    (Pattern.of_rows(2, [[], [1]]), SpotCheck.passed),
+    (Pattern.banded(2, 1, 1), SpotCheck.inconclusive([0])),
+  )
+  plan = Plan.for_hessian(pattern, each(Scheme.all))
+  expect plan.estimate([1.0, 2.0], x => [3.0, x[1] * x[1]]).check == expected
 }
 
 test "an output that jumps for its group, and not in the check, is taken to be coarse" {
@@ -297,7 +305,7 @@ test "an output that jumps for its group, and not in the check, is taken to be c
     steps: [1.0, each(8.0, -0.125)],
   })
 
-  expect found.check == :passed
+  expect found.check == :inconclusive([1])
   expect found.matrix().get(1, 0) == 1e-3 / scheme.span
 }
 
@@ -305,8 +313,10 @@ test "a faint missed entry is let off by the noise or the tolerance" {
   plan = Plan.for_jacobian(Pattern.banded(2, 0, 0))
   (options, expected) = each(
     (Options {}, SpotCheck.incomplete([0])),
-    (Options { noise: 1e-9 }, SpotCheck.passed),
-    (Options { tolerance: 0.1 }, SpotCheck.passed),
+    (Options { noise: 2e-11 }, SpotCheck.passed),
+    (Options { tolerance: 0.01 }, SpotCheck.passed),
+    (Options { noise: 1e-9 }, SpotCheck.inconclusive([0, 1])),
+    (Options { tolerance: 0.1 }, SpotCheck.inconclusive([0, 1])),
   )
   expect plan.estimate([1.0, 1.0], x => [x[0] + 0.01 * x[1], x[1]], options).check == expected
 }
@@ -314,7 +324,7 @@ test "a faint missed entry is let off by the noise or the tolerance" {
 test "a mismatch or an allowance that isn't a number counts against its output" {
   nan = F64.nan()
   evidence = Evidence { mismatches: [nan, 1.0, 1.0], bends: [0.0; 3], changes: [1.0; 3] }
-  expect evidence.judge([1.0, 1.0, nan]) == :incomplete([0, 2])
+  expect evidence.judge([1.0, 1.0, nan], [false; 3]) == :incomplete([0, 2])
 }
 
 // A function whose every other output has one known slope, and one that its pattern lacks.
@@ -393,6 +403,7 @@ test "a long list of outputs is cut short in a message" {
   expect "{Problem.incomplete_pattern([3, 5])}"
     == "the pattern appears incomplete for these outputs: 3, 5"
   expect "{Problem.incomplete_pattern(List.filled_by(25, i => i))}".ends_with("8, 9 and 15 more")
+  expect "{SpotCheck.inconclusive(first_outputs(25))}".ends_with("8, 9 and 15 more")
 }
 
 expect "{SpotCheck.passed}, {SpotCheck.skipped}" == "passed, skipped"

@@ -9,15 +9,21 @@ fn without_second_input(scheme: Scheme = :forward) -> Plan {
 }
 
 test "a missed input with an infinite slope doesn't pass as curvature" {
-  found = without_second_input().estimate([1.0, 0.0], x => [x[0] + x[1].sqrt()])
-  expect found.check != :passed
+  var calls = 0
+  found = without_second_input().estimate([1.0, 0.0], x => {
+    calls += 1
+    [x[0] + x[1].sqrt()]
+  })
+
+  expect found.check == :inconclusive([0]) and calls == 6
+  expect found.matrix().values == [8193.0]
 }
 
 fn rounded_to_f32(x: [F64]) -> List<F64> { [F64(F32(3.0 * x[0])), F64(F32(x[1] * x[1]))] }
 
 test "outputs that are too coarse for their steps don't pass with slopes of 0" {
   found = Plan.for_jacobian(Pattern.banded(2, 0, 0)).estimate([1.0, 2.0], rounded_to_f32)
-  expect found.check != :passed
+  expect "{found.check}" == "the spot check couldn't tell for these outputs: 0, 1"
 }
 
 test "a missed input seldom passes, however large a constant is added to its output" {
