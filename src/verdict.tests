@@ -1,8 +1,10 @@
 // Tests that the spot check only passes an estimate if it could have seen a missed entry.
 import random
+import ./grouping { Kind }
 import ./pattern { Pattern }
 import ./plan { Options, Plan }
 import ./sampling { Scheme }
+import ./spot_check { SpotCheck }
 
 fn without_second_input(scheme: Scheme = :forward) -> Plan {
   Plan.for_jacobian(Pattern.of_rows(2, [[0]]), scheme)
@@ -119,4 +121,104 @@ test "a slope as large as its output's largest is missed at most 1 time in 20, w
   is_negative: Bool,
 ) {
   expect count_passes(blur, severity, miss, scheme, if is_negative { -1.0 } else { 1.0 }) <= 20
+}
+
+test "nor does it pass more often where the check's own numbers run out of digits" {
+  (miss, scheme) = (each(Miss.all), each(Scheme.all))
+  (blur, severity) = each((Blur.small_step, 52), (Blur.underflow, 26), (Blur.underflow, 34))
+  expect count_passes(blur, severity, miss, scheme, 1.0) <= 20
+}
+
+test "or at any tolerance, though that's where the margin is thinnest" {
+  plan = without_second_input(each(Scheme.all))
+  tolerance = 0.005 * F64(each(1..=20))
+  checks = List.filled_by(
+    1000,
+    seed => plan.estimate([1.0, 1.0], x => [x[0] + x[1]], Options { seed, tolerance }).check,
+  )
+
+  expect checks.count(check => check is :passed) <= 50
+}
+
+test "inputs of very different sizes are inconclusive, and equal steps then show what's missing" {
+  (steps, expected): (List<F64>?, SpotCheck) =
+    each((none, :inconclusive([0])), ([1e-3, 1e-3], :incomplete([0])))
+  found = without_second_input().estimate([1e6, 1.0], x => [x[0] + x[1]], Options { steps })
+  expect found.check == expected
+}
+
+test "coarse outputs pass with steps that are large enough" {
+  plan = Plan.for_jacobian(Pattern.banded(2, 0, 0), :central)
+  found = plan.estimate([1.0, 2.0], rounded_to_f32, Options { steps: [0.1, 0.1] })
+  expect found.check == :passed
+  expect found.matrix().get(0, 0).is_near(3.0, 1e-5) and found.matrix().get(1, 1).is_near(4.0, 1e-5)
+}
+
+test "declared noise that swamps the steps is inconclusive, even if a row lists every input" {
+  plan = plan_for(each(Kind.all), Pattern.banded(1, 0, 0), each(Scheme.all))
+  (steps, expected): (List<F64>?, SpotCheck) =
+    each((none, :inconclusive([0])), ([0.01], :passed), ([-0.01], :passed))
+  expect plan.estimate([1.0], x => [x[0]], Options { steps, noise: 1e-6 }).check == expected
+}
+
+fn plan_for(kind: Kind, pattern: Pattern, scheme: Scheme) -> Plan {
+  match kind {
+    :jacobian => Plan.for_jacobian(pattern, scheme)
+    :hessian => Plan.for_hessian(pattern, scheme)
+  }
+}
+
+test "an incomplete output comes before an inconclusive one, and a constant is neither" {
+  (last_row, expected): (List<Int>, SpotCheck) =
+    each(([0], :incomplete([3])), ([0, 2], :inconclusive([2])))
+  plan = Plan.for_jacobian(Pattern.of_rows(3, [[0], [], [1], last_row]), each(Scheme.all))
+  found = plan.estimate([1.0, -1.0, 1.0], x => [x[0], 5.0, max(x[1], 0.0), x[0] + x[2]])
+  expect found.check == expected
+}
+
+test "an output with no entries is inconclusive if it moved, even just behind the point" {
+  (scheme, side) = each((Scheme.forward, 1.0), (Scheme.central, 1.0), (Scheme.central, -1.0))
+  plan = Plan.for_jacobian(Pattern.of_rows(1, [[], []]), scheme)
+  found = plan.estimate([0.0], x => [5.0, max(side * x[0], 0.0).powi(2)], Options { noise: 1e-6 })
+  expect found.check == :inconclusive([1])
+}
+
+test "so is one that moved by the same amount on both sides, which leaves no mismatch" {
+  plan = Plan.for_jacobian(Pattern.of_rows(1, [[]]), :central)
+  expect plan.estimate([0.0], x => [x[0].abs()]).check == :inconclusive([0])
+}
+
+fn reaction_and_diffusion(x: [F64]) -> List<F64> {
+  List.filled_by(
+    x.size,
+    i => (x.get(i - 1) else 0.0) - 2.0 * x[i] + (x.get(i + 1) else 0.0) + x[i].exp(),
+  )
+}
+
+test "an ordinary function of ten thousand inputs passes" {
+  (scheme, expected_calls) = each((Scheme.forward, 8), (Scheme.central, 13))
+  plan = plan_for(each(Kind.all), Pattern.banded(10_000, 1, 1), scheme)
+  var calls = 0
+  found = plan.estimate(List.filled_by(10_000, i => 1.0 + F64(i) / 10_000.0), x => {
+    calls += 1
+    reaction_and_diffusion(x)
+  })
+
+  expect found.check == :passed and calls == expected_calls
+}
+
+test "a complete pattern passes up to README.md's limits, and is inconclusive well beyond them" {
+  (scheme, size, length) = each((Scheme.forward, 1e3, 50), (Scheme.central, 1e5, 200))
+  (factor, expected) = each((1, SpotCheck.passed), (100, SpotCheck.inconclusive([0])))
+  options = Options { seed: each(0..10) }
+
+  pair = Plan.for_jacobian(Pattern.of_rows(2, [[0, 1]]), scheme)
+  large = size * F64(factor)
+  expect pair.estimate([1.1, 1.3], x => [large + x[0] + x[1]], options).check == expected
+  expect pair.estimate([1.1 * large, 1.3], x => [x[0] + x[1]], options).check == expected
+
+  inputs = List.filled_by(if factor == 1 { length } else { 400 }, input => input)
+  row = Plan.for_jacobian(Pattern.of_rows(inputs.size, [inputs]), scheme)
+  point = inputs.map(input => 1.0 + F64(input) / F64(inputs.size))
+  expect row.estimate(point, x => [x.sum()], options).check == expected
 }
