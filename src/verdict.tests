@@ -188,11 +188,8 @@ test "so is one that moved by the same amount on both sides, which leaves no mis
   expect plan.estimate([0.0], x => [x[0].abs()]).check == :inconclusive([0])
 }
 
-fn reaction_and_diffusion(x: [F64]) -> List<F64> {
-  List.filled_by(
-    x.size,
-    i => (x.get(i - 1) else 0.0) - 2.0 * x[i] + (x.get(i + 1) else 0.0) + x[i].exp(),
-  )
+fn second_differences(x: [F64]) -> List<F64> {
+  List.filled_by(x.size, i => (x.get(i - 1) else 0.0) - 2.0 * x[i] + (x.get(i + 1) else 0.0))
 }
 
 test "an ordinary function of ten thousand inputs passes" {
@@ -201,10 +198,29 @@ test "an ordinary function of ten thousand inputs passes" {
   var calls = 0
   found = plan.estimate(List.filled_by(10_000, i => 1.0 + F64(i) / 10_000.0), x => {
     calls += 1
-    reaction_and_diffusion(x)
+    differences = second_differences(x)
+    List.filled_by(x.size, i => differences[i] + x[i].exp())
   })
 
   expect found.check == :passed and calls == expected_calls
+}
+
+// Among so many outputs, a few happen to barely move along any of the check's directions.
+test "so does one whose slopes add up to 0, whatever the seed" {
+  plan = plan_for(each(Kind.all), Pattern.banded(10_000, 1, 1), each(Scheme.all))
+  point = List.filled_by(10_000, i => F64(i).sin())
+  for seed in 0..30 {
+    expect plan.estimate(point, second_differences, Options { seed }).check == :passed
+  }
+}
+
+test "but slopes that are all curvature never pass, even where they happen to cancel" {
+  plan = Plan.for_jacobian(Pattern.of_rows(2, [[0, 1]]), each(Scheme.all))
+  power = each(2..=5)
+  for seed in 0..1000 {
+    found = plan.estimate([1.0, 1.0], x => [(x[0] - x[1]).powi(power)], Options { seed })
+    expect found.check == :inconclusive([0])
+  }
 }
 
 test "a complete pattern passes up to README.md's limits, and is inconclusive well beyond them" {

@@ -25,6 +25,7 @@ fn check_plan(plan: Plan, point: [F64]) {
 
   Console.print("{plan.kind}: {calls} calls in {Clock.monotonic() - start}")
   if calls != 8 or plan.calls() != 8 { panic("a band of three should take 8 calls") }
+  if estimate.check is not :passed { panic("an ordinary function should pass") }
 
   slopes = estimate.matrix()
   for i in 0..size - 1 {
