@@ -217,9 +217,11 @@ pub fn Plan.estimate<E>(
 
   evidence =
     spot_check.gather(f, x, outputs, steps, slopes, @scheme, @check_directions, options.seed)
+  (tolerance, noise) = (options.tolerance, options.noise)
   allowances =
-    evidence.allowances(outputs, steps, slopes, @sources, @scheme, options.tolerance, options.noise)
-  could_tell = evidence.could_tell(x, steps, slopes, allowances)
+    evidence.allowances(outputs, steps, slopes, @sources, @scheme.order, tolerance, noise)
+  unscaled = evidence.allowances(outputs, steps, slopes, @sources, 0, tolerance, noise)
+  could_tell = evidence.could_tell(x, steps, slopes, unscaled)
   Estimate { outputs, check: evidence.judge(allowances, could_tell), unchecked_matrix: slopes }
 }
 

@@ -131,14 +131,14 @@ fn change_and_bend(near: F64, far: F64, back: F64?) -> (F64, F64) {
 }
 
 // Returns the largest mismatch that each output could have with a complete pattern. `sources` has
-// the entry that each slope was read from.
+// the entry that each slope was read from, and `order` is for `doubtful_share`.
 pub fn Evidence.allowances(
   self,
   outputs: [F64],
   steps: [F64],
   slopes: Matrix,
   sources: [Entry],
-  scheme: Scheme,
+  order: Size,
   tolerance: Magnitude,
   noise: Magnitude,
 ) -> List<F64> {
@@ -151,7 +151,7 @@ pub fn Evidence.allowances(
   // Only the changes that were read from an output are in doubt, and not what's mirrored to it.
   for at, source in sources {
     reading = (slopes.values[at] * steps[source.input]).abs()
-    errors[source.output] += reading * @doubtful_share(source.output, reading, scheme)
+    errors[source.output] += reading * @doubtful_share(source.output, reading, order)
   }
 
   // The tolerance is measured at the smallest step, since the input that's missed may be that one.
@@ -184,17 +184,18 @@ pub fn Evidence.allowances(
 
 // Returns how much of an output's change for a group may be error that its bends understate. They
 // do if it moved far less in the check, as (a - b)^2 does when a and b draw similar shares. So its
-// bend is scaled up to the size of the reading.
-fn Evidence.doubtful_share(self, output: Int, reading: F64, scheme: Scheme) -> F64 {
+// bend is scaled up to the size of the reading, by the ratio of the two to the power of `order`.
+fn Evidence.doubtful_share(self, output: Int, reading: F64, order: Size) -> F64 {
   change = @changes[output]
 
   // An output that moves in coarse jumps may stand still, and leave no bend at all.
   if change == 0.0 { return 1.0 }
-  min(scaling_margin * (@bends[output] / change) * (reading / change).powi(scheme.order), 1.0)
+  min(scaling_margin * (@bends[output] / change) * (reading / change).powi(order), 1.0)
 }
 
 // Says for each output whether the check would have noticed a missed slope as large as its largest,
-// along any input.
+// along any input. `allowances` should be of order 0, since scaling up the rounding of an output
+// whose slopes happened to cancel would make it seem blind. What it was really off by counts too.
 pub fn Evidence.could_tell(
   self,
   x: [F64],
@@ -216,8 +217,10 @@ pub fn Evidence.could_tell(
   List.filled_by(allowances.size, output => match largest_slopes[output] {
     // Its predicted change is 0, so a move that's only behind the point shows as a mismatch.
     none => @changes[output] == 0.0 and @mismatches[output] == 0.0
-    some(largest) => largest > 0.0
-      and largest * least_reach > detection_margin * (allowances[output] + smallest_float)
+    some(largest) => {
+      blur = max(allowances[output], @mismatches[output]) + smallest_float
+      largest > 0.0 and largest * least_reach > detection_margin * blur
+    }
   })
 }
 

@@ -327,6 +327,14 @@ test "a mismatch or an allowance that isn't a number counts against its output" 
   expect evidence.judge([1.0, 1.0, nan], [false; 3]) == :incomplete([0, 2])
 }
 
+test "it can't tell for an output that was off by much, though its usual allowance is narrow" {
+  steps: List<F64> = [1.0, 1.0]
+  plan = Plan.for_jacobian(Pattern.banded(2, 0, 0))
+  slopes = plan.estimate([0.0, 0.0], x => copy x, Options { steps }).unchecked_matrix
+  evidence = Evidence { mismatches: [0.01, 0.1], bends: [0.0; 2], changes: [1.0; 2] }
+  expect evidence.could_tell([0.0, 0.0], steps, slopes, [1e-4, 1e-4]) == [true, false]
+}
+
 // A function whose every other output has one known slope, and one that its pattern lacks.
 data Trial {
   scheme: Scheme = :forward,
