@@ -196,6 +196,11 @@ pub fn Plan.estimate<E>(
     any spot_check.Evidence.judge(_) returned verdict { result.check == verdict }
   }
 
+  // It never passes an output that has entries, if their slopes are all 0.
+  claim if succeeds and result.check is :passed {
+    every entry in @pattern.entries { spot_check.has_slope(result.unchecked_matrix, entry.output) }
+  }
+
   // A Hessian is exactly symmetric.
   claim if succeeds and @kind is :hessian {
     every i, a in @pattern.entries {

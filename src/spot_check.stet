@@ -203,9 +203,34 @@ pub fn Evidence.could_tell(
   slopes: Matrix,
   allowances: [F64],
 ) -> List<Bool> {
+  require allowances.size == @changes.size, allowances.size == @mismatches.size
+  claim result.size == allowances.size
+
+  // It never vouches for an output whose slopes are all 0, unless it has no entries and stood
+  // still.
+  claim every entry in slopes.pattern.entries {
+    if result[entry.output] { has_slope(slopes, entry.output) }
+  }
+
+  claim every output, is_clear in result {
+    if every entry in slopes.pattern.entries { entry.output != output } {
+      is_clear == (@changes[output] == 0.0 and @mismatches[output] == 0.0)
+    }
+  }
+
   // This stays none for an output with no entries.
   var largest_slopes = List<F64?>.filled(allowances.size, none)
   for at, entry in slopes.pattern.entries {
+    invariant every output, largest in largest_slopes {
+      match largest {
+        none => true
+        some(slope) => (any other in slopes.pattern.entries { other.output == output })
+          and (slope == 0.0 or has_slope(slopes, output))
+      }
+    }
+
+    invariant every done in slopes.pattern.entries[..at] { largest_slopes[done.output] is not none }
+
     so_far = largest_slopes[entry.output] else 0.0
     largest_slopes[entry.output] = max(so_far, slopes.values[at].abs())
   }
@@ -222,6 +247,10 @@ pub fn Evidence.could_tell(
       largest > 0.0 and largest * least_reach > detection_margin * blur
     }
   })
+}
+
+pub spec fn has_slope(slopes: Matrix, output: Int) -> Bool {
+  any at, entry in slopes.pattern.entries { entry.output == output and slopes.values[at] != 0.0 }
 }
 
 pub fn Evidence.judge(self, allowances: [F64], could_tell: [Bool]) -> SpotCheck {
