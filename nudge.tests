@@ -157,3 +157,18 @@ test "completing refuses a function that varies by itself, unless its noise is d
   expect complete(guess, [1], point, x => [x[0], x[1] + 1e-9 * rng.float()], noisy)
     == Pattern.of_rows(3, [[0], [1]])
 }
+
+// A change to these would change the verdicts that users get from the same seed.
+test "the spot check's points don't change" {
+  var visited = List<List<F64>>()
+  _ = Plan.for_jacobian(Pattern.of_rows(2, [[0]]), :central)
+    .estimate([0.0, 0.0], x => recorded(x, edit visited), Options { steps: [1.0, -2.0] })
+  expect visited[3..].map(x => (x[0].round_to(6), x[1].round_to(6))) == [
+    (0.700947, -1.621661),
+    (1.134156, -2.623903),
+    (-0.700947, 1.621661),
+    (0.327265, -1.124884),
+    (0.529526, -1.8201),
+    (-0.327265, 1.124884),
+  ]
+}
