@@ -25,6 +25,17 @@ test "a Jacobian needs only a function and a point, and its plan can be reused" 
     .is_near(6.0, 1e-6)
 }
 
+test "README.md's example passes" {
+  point = List.filled_by(10_000, i => F64(i % 100))
+  planned = Plan.for_jacobian(Pattern.of_rows(10_000, List.filled_by(9999, i => [i, i + 1])))
+  estimate = planned.estimate(point, neighbor_products)
+  expect planned.calls() == 7 and estimate.check == :passed
+  expect estimate.matrix().get(41, 41).to_fixed(3) == "42.000"
+
+  (probed_plan, probed) = jacobian(point, neighbor_products)
+  expect "{probed_plan.groups.size} groups, {probed.check}" == "2 groups, passed"
+}
+
 test "a pattern that's given isn't probed for" {
   var calls = 0
   (found, estimate) = jacobian(
