@@ -238,3 +238,24 @@ test "a complete pattern passes up to README.md's limits, and is inconclusive we
   point = inputs.map(input => 1.0 + F64(input) / F64(inputs.size))
   expect row.estimate(point, x => [x.sum()], options).check == expected
 }
+
+test "an output's largest slope may be negative, and may come anywhere in its row" {
+  plan = Plan.for_jacobian(Pattern.of_rows(2, [[0, 1]]), each(Scheme.all))
+  (a, b) = each((-1.0, 0.0), (0.0, -1.0), (-1.0, 1e-9))
+  expect plan.estimate([1.0, 1.0], x => [a * x[0] + b * x[1]]).check == :passed
+}
+
+// Expects one output with a complete pattern to be inconclusive, and then to pass with `options`.
+fn expect_mended(x: [F64], f: fn([F64]) -> List<F64>, scheme: Scheme, options: Options) {
+  pattern = Pattern.of_rows(x.size, [List.filled_by(x.size, input => input)])
+  expect Plan.for_jacobian(pattern).estimate(x, f).check == :inconclusive([0])
+  expect Plan.for_jacobian(pattern, scheme).estimate(x, f, options).check == :passed
+}
+
+test "what README.md says to try next gets a pass" {
+  expect_mended([1.1], x => [1e7 + x[0]], :forward, Options { steps: [1e-3] })
+  expect_mended([1e6, 1.0], x => [x.sum()], :forward, Options { steps: [1e-3, 1e-3] })
+  expect_mended([1.1], x => [F64(F32(x[0].exp()))], :central, Options { steps: [0.01] })
+  expect_mended([0.0], x => [(1e5 * x[0]).exp()], :forward, Options { steps: [1e-12] })
+  expect_mended(List.filled(400, 1.1), x => [x.sum()], :central, Options { tolerance: 1e-5 })
+}
