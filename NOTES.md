@@ -1,25 +1,29 @@
 # Notes
 
 ## Open questions about the spec
-- **Is rule 9 meant to cover a missed slope that moves nothing in the check?** I took it that it isn't. `1e12 + x[0]` with no entries returns just what a constant would, and a constant with no entries has to pass. So does a term that's rounded away inside the function, or a slope on the side of a kink that the check doesn't visit. Only other points could show those, and the check's points and calls are fixed.
+- **Does a careful estimate keep to a fifth of each input even if I give larger steps?** I took it that it does, since given steps are only the largest that it may use. So both limits hold at once, and a step of 10 at 1 is cut down, and not refused.
 
 ## Rules that must always hold
 1. In a Jacobian plan, no two inputs in a group affect the same output.
 2. In a Hessian plan, no entry is read from an output that another input of the same group also affects, and the matrix is exactly symmetric.
 3. Each pattern entry is recovered exactly once.
-4. My function is called exactly as often as the plan announced. That includes the spot check, but not probing.
+4. My function is called exactly as often as the plan announced. That includes the spot check, but not probing. A careful estimate announces its own count, of at most 50 for each group, one at the point and the spot check's.
 5. A failed spot check names the outputs whose patterns appear incomplete, and I can't use that matrix by accident.
 6. A pattern holds just the entries that I gave it. Probing finds each input that has a visible slope at my point, except that it may miss a canceling pair or a one-sided slope by chance, at README.md's rates.
 7. I never get a matrix with a NaN or an infinity in it. I'm told which input or output was at fault.
 8. The spot check says when it couldn't tell. An output is inconclusive if the check could well have overlooked a missed slope as large as that output's largest, along any input, even if its row lists every input. One whose slopes are all 0 is inconclusive, unless it has no entries and never moved in the check.
-9. With two or more directions, a pattern that lacks a slope as large as its output's largest gets `:passed` at most one time in 20.
+9. With two or more directions, a pattern that lacks a slope as large as its output's largest gets `:passed` at most one time in 20. That doesn't cover a slope that moves nothing in the check.
+10. For a smooth function with a complete pattern, at least 99 in 100 of a careful estimate's slopes are within their errors of the truth, also if its outputs are coarsely rounded or have the noise that I declared.
+11. A careful estimate's errors are finite and never negative, a Hessian's are exactly symmetric, and they're withheld whenever the slopes are. A slope that never settles as the step shrinks gets an error at least as large as itself.
+12. A careful estimate moves no input by more than a fifth of its size, or by 0.2 if it's smaller than 1, or by more than two of the steps that I gave. Only the central scheme moves an input against its step's sign.
+13. An ordinary estimate by the same plan, at the same point, accepts the steps that a careful one returns. They keep the signs of those that I gave.
 
 ## Other rules
 - The function behind a Hessian is its gradient. Hessians from values alone aren't offered.
-- Declared noise doesn't choose the steps. Where it swamps them, the verdict is `:inconclusive`.
+- Declared noise doesn't choose an ordinary estimate's steps. Where it swamps them, the verdict is `:inconclusive`.
 - The spot check takes two calls for each direction, or three with `:central`, and no more. The false alarms that README.md lists are its limits.
 - A bad point or step is refused before the function is called. A step is bad if it's too small to move its input both up and down, or if two of them would overflow it. Probing takes a random share of each step, as little as a quarter, from the point and from one close by, and refuses the step if such a share is bad.
-- An output that isn't finite at any point that's tried ends the estimate or the probing, even if the pattern gives it no entries.
+- An output that isn't finite at any point that's tried ends the estimate or the probing, even if the pattern gives it no entries. The exception is a careful estimate's trial step, which is only ruled out for that output, unless that leaves an entry with too few steps to judge.
 - Probing refuses a function whose outputs at one point differ by more than twice the declared noise, since they'd seem to depend on everything.
 - The verdict is `:incomplete` if any output appears so, and then names only those. Otherwise it's `:inconclusive` if any output is, and else `:passed`. Outputs are named in increasing order.
 - The spot check's tolerance is measured at the smallest step of any input, so one tiny step makes it stricter for every output, and can make them all inconclusive.
