@@ -1,0 +1,84 @@
+// Picks an entry's slope from its trials, and says how far that may be from the truth.
+//
+// A large step's slope is spoiled by curvature, which shows as a gap between it and its neighbors'.
+// A small step's is spoiled by its outputs' noise, divided by the step. The best is in between.
+import ./sampling { Magnitude, Scheme }
+import ./trial { Trial, noise_levels }
+
+// A step is judged by its neighbors on both sides.
+pub const fewest_trials = 3
+
+// How many times the curvature and the noise that were seen an error allows for.
+const curvature_margin = 2.0
+const noise_margin = 4.0
+
+// A function's own arithmetic can lose its last few digits in ways that no trial shows.
+const least_relative_error = 1e-12
+
+// A step suits an entry if it's within this many times the accuracy that its scheme aims at.
+const accuracy_margin = 100.0
+
+pub data Finding {
+  slope: F64,
+  error: Magnitude,
+  // The sizes of the steps that suit this entry.
+  least_step: F64,
+  most_step: F64,
+}
+
+pub fn settle(trials: [Trial], scheme: Scheme, declared_noise: Magnitude) -> Finding {
+  require not trials.is_empty()
+
+  noises = noise_levels(trials, declared_noise)
+  blurs = List.filled_by(trials.size, at => noises[at] / trials[at].step)
+
+  // A given step may be so tiny that there are no floats for smaller ones.
+  if trials.size < fewest_trials {
+    Trial { slope, step, .. } = trials[0]
+    error = saturated(slope.abs() + noise_margin * blurs[0])
+    return Finding { slope, error, least_step: step, most_step: step }
+  }
+
+  gaps = List.filled_by(trials.size - 1, at => (trials[at + 1].slope - trials[at].slope).abs())
+  judged = trials[1..trials.size - 1]
+  errors = judge(trials, gaps, blurs, scheme)
+  best = errors.find_min_by(error => error) else panic("three trials have a middle one")
+  (slope, error) = (judged[best].slope, errors[best])
+
+  // No step is better than another for a slope that's all error, as one of 0 is.
+  enough = if error >= slope.abs() {
+    F64.max_value()
+  } else {
+    max(error, accuracy_margin * scheme.relative_step.powi(scheme.order) * slope.abs())
+  }
+
+  least = errors.find_where(other => other <= enough) else panic("the best step is enough")
+  most = errors.find_last_where(other => other <= enough) else panic("the best step is enough")
+  Finding { slope, error, least_step: judged[least].step, most_step: judged[most].step }
+}
+
+// Returns the error of each trial but the first and the last. A gap is between one trial's slope
+// and the next, and a blur is how far noise may have moved a slope.
+fn judge(trials: [Trial], gaps: [F64], blurs: [F64], scheme: Scheme) -> List<Magnitude> {
+  var errors = List<Magnitude>()
+
+  // Steps that leap over a sharp bend may agree with each other, and all be wrong. So a gap that
+  // noise doesn't explain counts against every larger step.
+  var unexplained = 0.0
+  for at in 1..trials.size - 1 {
+    if gaps[at - 1] > noise_margin * blurs[at - 1] { unexplained = max(unexplained, gaps[at - 1]) }
+
+    // Curvature's effect grows as a power of the step, so each gap says how large it is here.
+    step = trials[at].step
+    below = gaps[at - 1] / (1.0 - (trials[at - 1].step / step).powi(scheme.order))
+    above = gaps[at] / ((trials[at + 1].step / step).powi(scheme.order) - 1.0)
+    curvature = max(max(below, above), unexplained)
+    floor = least_relative_error * trials[at].slope.abs()
+    errors.push(saturated(curvature_margin * curvature + noise_margin * blurs[at] + floor))
+  }
+
+  errors
+}
+
+// An error has to be finite, so one that overflowed becomes the largest float.
+fn saturated(error: F64) -> Magnitude { Magnitude.of(error) else F64.max_value() }

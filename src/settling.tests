@@ -1,0 +1,58 @@
+import ./ladder { Ladder }
+
+// Settles the slope of a function of one input.
+fn finding_for(f: fn(F64) -> F64, value: F64, scheme: Scheme, noise: Magnitude = 0.0) -> Finding {
+  rung_count = 50 / scheme.calls_per_group
+  ladder = Ladder.new(value, none, rung_count)
+  unmoved = f(value)
+  var trials = List<Trial>()
+  for rung in reverse 0..rung_count {
+    step = ladder.step(rung)
+    (ahead, behind) = (f(value + step), if scheme is :central { f(value - step) } else { unmoved })
+    trials.push(Trial { step, ahead, behind, slope: (ahead - behind) / (scheme.span * step) })
+  }
+
+  settle(trials, scheme, noise)
+}
+
+fn Finding.is_good_to(self, truth: F64, share: F64) -> Bool {
+  (@slope - truth).abs() <= @error <= share * truth.abs()
+}
+
+test "a curved function's slope is as good as its scheme can give, whatever its scale" {
+  (scheme, share) = each((Scheme.forward, 1e-6), (Scheme.central, 1e-8))
+  rate = each(1.0, 1e3, 1e6)
+  expect finding_for(a => (rate * a).exp(), 1.0 / rate, scheme).is_good_to(rate * 1.0.exp(), share)
+}
+
+test "steps that leap over a sharp bend don't win by agreeing with each other" {
+  found = finding_for(a => a + a / (1e-12 + a), 1e-12, each(Scheme.all))
+  expect found.is_good_to(1.0 + 0.25e12, 1e-5)
+}
+
+test "an error allows for declared noise, even if none shows" {
+  found = finding_for(a => 3.0 * a, 1.0, each(Scheme.all), noise: 1e-3)
+  expect 1e-3 / 0.2 < found.error < 0.1
+}
+
+test "a line suits a wide range of steps, and a huge output only the largest" {
+  line = finding_for(a => 3.0 * a, 1.0, :forward)
+  expect line.least_step < 1e-8 and line.most_step > 0.1
+  expect finding_for(a => 1e9 + a, 1.0, :forward).least_step > 0.01
+}
+
+test "a slope of 0 suits any step, so that it doesn't drag its input's down" {
+  flat = finding_for(a => a * a, 0.0, :forward)
+  expect flat.slope <= flat.error < 1e-16
+  expect flat.least_step < 1e-16 and flat.most_step > 0.05
+}
+
+test "a slope with no neighbors to judge it by may be all error" {
+  found = settle([Trial { step: 1.0, ahead: -2.0, behind: 0.0, slope: -2.0 }], :forward, 0.0)
+  expect found.slope == -2.0 and found.error >= 2.0
+}
+
+test "an error that overflows is still finite" {
+  found = finding_for(a => a, 1.0, each(Scheme.all), noise: F64.max_value())
+  expect found.error == F64.max_value()
+}
