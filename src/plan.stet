@@ -216,9 +216,21 @@ pub fn Plan.estimate<E>(
   steps = choose_steps(x, options.steps, @scheme.relative_step)
   outputs = evaluate(f, x, @pattern.output_count)
   slopes = @recover(f, x, outputs, steps)
-  if @check_directions == 0 {
-    return Estimate { outputs, check: :skipped, unchecked_matrix: slopes }
-  }
+  check = @run_check(f, x, outputs, steps, slopes, options)
+  Estimate { outputs, check, unchecked_matrix: slopes }
+}
+
+// Spot-checks the slopes that were found at x, where f returned `outputs`.
+fn Plan.run_check<E>(
+  self,
+  f: fn([F64]) -> List<F64> fails E,
+  x: [F64],
+  outputs: [F64],
+  steps: [F64],
+  slopes: Matrix,
+  options: Options,
+) -> SpotCheck fails E | Problem {
+  if @check_directions == 0 { return :skipped }
 
   evidence =
     spot_check.gather(f, x, outputs, steps, slopes, @scheme, @check_directions, options.seed)
@@ -226,8 +238,7 @@ pub fn Plan.estimate<E>(
   allowances =
     evidence.allowances(outputs, steps, slopes, @sources, @scheme.order, tolerance, noise)
   unscaled = evidence.allowances(outputs, steps, slopes, @sources, 0, tolerance, noise)
-  could_tell = evidence.could_tell(x, steps, slopes, unscaled)
-  Estimate { outputs, check: evidence.judge(allowances, could_tell), unchecked_matrix: slopes }
+  evidence.judge(allowances, evidence.could_tell(x, steps, slopes, unscaled))
 }
 
 // Nudges each group in turn from x, where f returned `outputs`.
