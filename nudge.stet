@@ -12,6 +12,7 @@ import ./src/problem
 import ./src/sampling
 import ./src/spot_check
 
+pub type CarefulEstimate = plan.CarefulEstimate
 pub type Entry = pattern.Entry
 pub type Estimate = plan.Estimate
 pub type Kind = grouping.Kind

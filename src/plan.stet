@@ -1,10 +1,15 @@
 // A plan says which inputs to nudge together, and which entries each group's call reveals.
+part careful
+
 import ./grouping { Grouping, Kind, keeps_apart, lists_each_once, positions_by_key }
+import ./ladder { Ladder }
 import ./matrix { Matrix }
 import ./pattern { Entry, Pattern }
 import ./problem { Problem }
 import ./sampling { Magnitude, Scheme, choose_steps, evaluate, nudged }
+import ./settling { Finding, fewest_trials, settle }
 import ./spot_check { SpotCheck }
+import ./trial { Trial }
 
 // With one direction, a missed entry can hide behind an input that happens to be nudged alike.
 pub const default_check_directions = 2

@@ -52,11 +52,12 @@ pub fn random_shares(steps: [F64], edit rng: random.Rng) -> List<F64> {
 }
 
 // Every call of the user's function goes through here, so that claims can count them. The number
-// of outputs is none if it isn't known yet.
+// of outputs is none if it isn't known yet. Only a trial's outputs may be NaNs or infinities.
 pub fn evaluate<E>(
   f: fn([F64]) -> List<F64> fails E,
   point: [F64],
   output_count: Size?,
+  is_trial: Bool = false,
 ) -> List<F64> fails E | Problem {
   claim if succeeds and output_count is some(expected) { result.size == expected }
 
@@ -65,7 +66,7 @@ pub fn evaluate<E>(
     fail Problem.wrong_output_count(expected, outputs.size)
   }
 
-  if outputs.find_where(value => not value.is_finite()) is some(output) {
+  if not is_trial and outputs.find_where(value => not value.is_finite()) is some(output) {
     fail Problem.output_not_finite(output)
   }
 

@@ -1,0 +1,123 @@
+// The cases that the owner gave for a careful estimate.
+import ./grouping { Kind }
+import ./pattern { Entry, Pattern }
+import ./plan { CarefulEstimate, Options, Plan }
+import ./sampling { Scheme }
+
+// Each slope is within its error of the truth, and each error is at most that share of the truth.
+fn expect_good_to(found: CarefulEstimate, truths: [F64], share: F64) {
+  expect truths.size == found.matrix().values.size
+  for at, truth in truths {
+    expect (found.matrix().values[at] - truth).abs() <= found.errors().values[at]
+    expect found.errors().values[at] <= share * truth.abs()
+  }
+}
+
+fn one_by_one(scheme: Scheme) -> Plan { Plan.for_jacobian(Pattern.banded(1, 0, 0), scheme) }
+
+fn huge_sum(x: [F64]) -> List<F64> { [1e9 + x[0] + 2.0 * x[1]] }
+
+test "an output that's huge beside its slopes is good to 1e-3, and passes" {
+  plan = Plan.for_jacobian(Pattern.of_rows(2, [[0, 1]]), each(Scheme.all))
+  found = plan.careful_estimate([0.3, 0.7], huge_sum, Options { seed: each(0..20) })
+  expect_good_to(found, [1.0, 2.0], 1e-3)
+  expect found.check == :passed
+}
+
+test "with an input left out it's incomplete, and its slopes and errors are withheld" {
+  plan = Plan.for_jacobian(Pattern.of_rows(2, [[0]]), each(Scheme.all))
+  found = plan.careful_estimate([0.3, 0.7], huge_sum, Options { seed: each(0..20) })
+  expect found.check == :incomplete([0])
+  expect found.matrix() fails :incomplete_pattern([0])
+  expect found.errors() fails :incomplete_pattern([0])
+}
+
+test "two outputs of one input each get a step that suits them" {
+  plan = Plan.for_jacobian(Pattern.of_rows(1, [[0], [0]]), each(Scheme.all))
+  found = plan.careful_estimate([0.3], x => [1e9 + x[0], (10_000.0 * x[0]).sin()])
+  expect_good_to(found, [1.0, 10_000.0 * 3000.0.cos()], 1e-3)
+}
+
+test "logarithms from 1e-12 to 1e12 are good to 1e-4, though trials may go below 0" {
+  point = List.filled_by(1000, i => 10.0.pow(-12.0 + 24.0 * F64(i) / 999.0))
+  plan = Plan.for_jacobian(Pattern.banded(1000, 0, 0), each(Scheme.all))
+  found = plan.careful_estimate(point, x => x.map(value => value.ln()))
+  expect_good_to(found, point.map(value => 1.0 / value), 1e-4)
+}
+
+type Diverged {}
+
+test "the function's own failure is passed on at once" {
+  var calls = 0
+  expect one_by_one(each(Scheme.all)).careful_estimate([1.0], x => {
+    calls += 1
+    if calls == 3 { fail Diverged {} }
+    [x[0].ln()]
+  }) fails Diverged {}
+
+  expect calls == 3
+}
+
+test "a negative step keeps an input under its bound, and comes back negative" {
+  found = one_by_one(:forward)
+    .careful_estimate(
+      [0.999],
+      x => {
+        expect 0.9988 <= x[0] <= 0.999
+        [(1.0 - x[0]).ln()]
+      },
+      Options { steps: [-1e-4] },
+    )
+
+  expect_good_to(found, [-1.0 / (1.0 - 0.999)], 1e-5)
+  expect found.steps[0] < 0.0
+}
+
+test "a step of 0 is refused before any call" {
+  expect one_by_one(:forward).careful_estimate([0.999], _ => panic("it was called"), Options {
+    steps: [0.0],
+  }) fails :bad_step(0)
+}
+
+test "a square root at 0 fails with the central scheme, which leaves it no steps" {
+  expect one_by_one(:central).careful_estimate([0.0], x => [x[0].sqrt()]) fails :output_not_finite(
+    0
+  )
+}
+
+test "ten thousand outputs in a band pass and are good to 1e-5, in the announced calls" {
+  (scheme, expected_calls) = each((Scheme.forward, 155), (Scheme.central, 157))
+  (band, kind) = (Pattern.banded(10_000, 1, 1), each(Kind.all))
+  plan = if kind is :hessian {
+    Plan.for_hessian(band, scheme)
+  } else {
+    Plan.for_jacobian(band, scheme)
+  }
+
+  point = List.filled_by(10_000, i => 1.0 + F64(i) / 10_000.0)
+  var calls = 0
+  found = plan.careful_estimate(point, x => {
+    calls += 1
+    List.filled_by(
+      x.size,
+      i => (x.get(i - 1) else 0.0) - 2.0 * x[i] + (x.get(i + 1) else 0.0) + x[i].exp(),
+    )
+  })
+
+  expect found.check == :passed
+  expect calls == plan.careful_calls() and calls == expected_calls
+  truths = band.entries.map(entry => if entry.output == entry.input {
+    point[entry.input].exp() - 2.0
+  } else {
+    1.0
+  })
+
+  expect_good_to(found, truths, 1e-5)
+
+  if kind is :hessian {
+    for i in 1..10_000 {
+      expect found.matrix().get(i, i - 1) == found.matrix().get(i - 1, i)
+      expect found.errors().get(i, i - 1) == found.errors().get(i - 1, i)
+    }
+  }
+}
