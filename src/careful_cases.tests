@@ -1,4 +1,5 @@
 // The cases that the owner gave for a careful estimate.
+import random
 import ./grouping { Kind }
 import ./pattern { Entry, Pattern }
 import ./plan { CarefulEstimate, Options, Plan }
@@ -14,6 +15,32 @@ fn expect_good_to(found: CarefulEstimate, truths: [F64], share: F64) {
 }
 
 fn one_by_one(scheme: Scheme) -> Plan { Plan.for_jacobian(Pattern.banded(1, 0, 0), scheme) }
+
+fn robertson(x: [F64]) -> List<F64> {
+  (a, b, c) = (x[0], x[1], x[2])
+  [-0.04 * a + 1e4 * b * c, 0.04 * a - 1e4 * b * c - 3e7 * b * b, 3e7 * b * b]
+}
+
+fn robertson_slopes(x: [F64]) -> List<F64> {
+  (b, c) = (x[1], x[2])
+  [-0.04, 1e4 * c, 1e4 * b, 0.04, -1e4 * c - 6e7 * b, -1e4 * b, 6e7 * b]
+}
+
+test "Robertson's kinetics is good to 1e-5, and its steps serve at a point nearby" {
+  plan = Plan.for_jacobian(Pattern.of_rows(3, [[0, 1, 2], [0, 1, 2], [1]]), each(Scheme.all))
+  (point, last_slope): (List<F64>, F64) =
+    each(([5e-4, 2e-9, 0.9995], 0.12), ([2e-8, 8e-14, 1.0], 4.8e-6))
+  found = plan.careful_estimate(point, robertson)
+  expect_good_to(found, robertson_slopes(point), 1e-5)
+  expect found.matrix().get(2, 1).is_near(last_slope, 1e-5 * last_slope)
+  expect found.outputs == robertson(point)
+
+  nearby = point.map(value => 1.01 * value)
+  slopes = plan.estimate(nearby, robertson, Options { steps: found.steps }).matrix()
+  for at, truth in robertson_slopes(nearby) {
+    expect slopes.values[at].is_near(truth, 1e-4 * truth.abs())
+  }
+}
 
 fn huge_sum(x: [F64]) -> List<F64> { [1e9 + x[0] + 2.0 * x[1]] }
 
@@ -36,6 +63,37 @@ test "two outputs of one input each get a step that suits them" {
   plan = Plan.for_jacobian(Pattern.of_rows(1, [[0], [0]]), each(Scheme.all))
   found = plan.careful_estimate([0.3], x => [1e9 + x[0], (10_000.0 * x[0]).sin()])
   expect_good_to(found, [1.0, 10_000.0 * 3000.0.cos()], 1e-3)
+}
+
+test "outputs in single precision, or with declared noise, get honest and small errors" {
+  (scheme, is_noisy, most_error) = each(
+    (Scheme.forward, false, 0.02),
+    (Scheme.central, false, 0.002),
+    (Scheme.forward, true, 0.05),
+    (Scheme.central, true, 0.005),
+  )
+  pattern = Pattern.of_rows(1000, List.filled_by(1000, i => [i, (i + 7) % 1000]))
+  point = List.filled_by(1000, i => 1.0 + F64(i) / 1000.0)
+  var rng = random.new(each(0..3))
+  found = Plan.for_jacobian(pattern, scheme)
+    .careful_estimate(
+      point,
+      x => List.filled_by(1000, i => {
+        exact = (x[i] / 2.0).exp() + x[(i + 7) % 1000]
+        if is_noisy { exact + 1e-6 * (2.0 * rng.float() - 1.0) } else { F64(F32(exact)) }
+      }),
+      Options { noise: if is_noisy { 1e-6 } else { 0.0 } },
+    )
+
+  var honest = 0
+  for at, entry in pattern.entries {
+    truth = if entry.output == entry.input { (point[entry.input] / 2.0).exp() / 2.0 } else { 1.0 }
+    error = found.errors().values[at]
+    if (found.matrix().values[at] - truth).abs() <= error { honest += 1 }
+    expect error <= most_error
+  }
+
+  expect honest >= 1980
 }
 
 test "logarithms from 1e-12 to 1e12 are good to 1e-4, though trials may go below 0" {

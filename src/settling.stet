@@ -29,7 +29,7 @@ pub data Finding {
 pub fn settle(trials: [Trial], scheme: Scheme, declared_noise: Magnitude) -> Finding {
   require not trials.is_empty()
 
-  noises = noise_levels(trials, declared_noise)
+  noises = noise_levels(trials, scheme, declared_noise)
   blurs = List.filled_by(trials.size, at => noises[at] / trials[at].step)
 
   // A given step may be so tiny that there are no floats for smaller ones.

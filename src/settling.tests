@@ -1,3 +1,4 @@
+import random
 import ./ladder { Ladder }
 
 // Settles the slope of a function of one input.
@@ -35,6 +36,17 @@ test "an error allows for declared noise, even if none shows" {
   expect 1e-3 / 0.2 < found.error < 0.1
 }
 
+test "an output that stands still at small steps isn't taken to be flat" {
+  found = finding_for(a => (a.exp() * 1e6).round() / 1e6, each(0.3, 1.0, 1.7), each(Scheme.all))
+  expect found.slope > 1.0 and 1e-5 < found.error < 0.1
+}
+
+test "noise that wasn't declared is measured" {
+  var rng = random.new(each(0..20))
+  found = finding_for(a => a.exp() + 1e-8 * rng.float(), 0.0, each(Scheme.all))
+  expect found.is_good_to(1.0, 0.01)
+}
+
 test "a line suits a wide range of steps, and a huge output only the largest" {
   line = finding_for(a => 3.0 * a, 1.0, :forward)
   expect line.least_step < 1e-8 and line.most_step > 0.1
@@ -43,7 +55,7 @@ test "a line suits a wide range of steps, and a huge output only the largest" {
 
 test "a slope of 0 suits any step, so that it doesn't drag its input's down" {
   flat = finding_for(a => a * a, 0.0, :forward)
-  expect flat.slope <= flat.error < 1e-16
+  expect flat.slope <= flat.error < 1e-14
   expect flat.least_step < 1e-16 and flat.most_step > 0.05
 }
 
