@@ -137,6 +137,11 @@ test "a step of 0 is refused before any call" {
   }) fails :bad_step(0)
 }
 
+test "a square root at 0 has a finite forward slope, and an error at least that large" {
+  found = one_by_one(:forward).careful_estimate([0.0], x => [x[0].sqrt()])
+  expect 0.0 < found.matrix().get(0, 0) <= found.errors().get(0, 0)
+}
+
 test "a square root at 0 fails with the central scheme, which leaves it no steps" {
   expect one_by_one(:central).careful_estimate([0.0], x => [x[0].sqrt()]) fails :output_not_finite(
     0

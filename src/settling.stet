@@ -9,7 +9,7 @@ import ./trial { Trial, noise_levels }
 pub const fewest_trials = 3
 
 // How many times the curvature and the noise that were seen an error allows for.
-const curvature_margin = 2.0
+const curvature_margin = 3.0
 const noise_margin = 4.0
 
 // A function's own arithmetic can lose its last few digits in ways that no trial shows.
@@ -17,6 +17,15 @@ const least_relative_error = 1e-12
 
 // A step suits an entry if it's within this many times the accuracy that its scheme aims at.
 const accuracy_margin = 100.0
+
+// A slope hasn't settled if the first gap that's well clear of the noise is over this share of it,
+// and the gaps at the next few larger steps aren't much wider.
+const clear_margin = 8.0
+const drifting_share = 1e-3
+const gaps_to_compare = 6
+
+// A first gap that's this far clear of the noise is a kink nearby, and the slope settled below it.
+const kink_margin = 1e4
 
 pub data Finding {
   slope: F64,
@@ -54,7 +63,12 @@ pub fn settle(trials: [Trial], scheme: Scheme, declared_noise: Magnitude) -> Fin
 
   least = errors.find_where(other => other <= enough) else panic("the best step is enough")
   most = errors.find_last_where(other => other <= enough) else panic("the best step is enough")
-  Finding { slope, error, least_step: judged[least].step, most_step: judged[most].step }
+  Finding {
+    slope,
+    error: if never_settles(trials, gaps, blurs) { saturated(error + slope.abs()) } else { error },
+    least_step: judged[least].step,
+    most_step: judged[most].step,
+  }
 }
 
 // Returns the error of each trial but the first and the last. A gap is between one trial's slope
@@ -78,6 +92,22 @@ fn judge(trials: [Trial], gaps: [F64], blurs: [F64], scheme: Scheme) -> List<Mag
   }
 
   errors
+}
+
+// Says whether the slope still drifts at the smallest steps that noise doesn't swamp.
+fn never_settles(trials: [Trial], gaps: [F64], blurs: [F64]) -> Bool {
+  for at, gap in gaps {
+    if gap <= clear_margin * blurs[at] { continue }
+    if at > 0 and gap > kink_margin * blurs[at] { return false }
+
+    // A gap that's curvature grows with the step, but may dip first, as it does near an inflection.
+    larger = gaps[at..].first_items(gaps_to_compare)
+    return gap > drifting_share * trials[at].slope.abs()
+      and larger.size == gaps_to_compare
+      and larger.all(other => other < 2.0 * max(gap, larger[1]))
+  }
+
+  false
 }
 
 // An error has to be finite, so one that overflowed becomes the largest float.

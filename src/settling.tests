@@ -47,6 +47,43 @@ test "noise that wasn't declared is measured" {
   expect found.is_good_to(1.0, 0.01)
 }
 
+// Functions that have no slope at 0.
+type Singular = root | slight_root | jump | logarithmic | swinging
+
+fn Singular.at(self, a: F64) -> F64 {
+  if a == 0.0 { return 0.0 }
+  match self {
+    :root => a.cbrt()
+    :slight_root => a.abs().pow(0.9).copysign(a)
+    :jump => a.sign()
+    :logarithmic => a * a.abs().ln()
+    :swinging => a * (1.0 / a.abs()).sin_full_range()
+  }
+}
+
+test "a slope that never settles gets an error as large as itself, whatever is added to it" {
+  (kind, scheme) = (each(Singular.all), each(Scheme.all))
+  (value, offset, line) = (each(0.0, 1.0), each(0.0, 1.0, 1e4), each(0.0, 1.0, 100.0))
+  found = finding_for(a => offset + line * (a - value) + kind.at(a - value), value, scheme)
+  expect found.error >= found.slope.abs()
+}
+
+test "a slope that settles before a kink or a jump nearby isn't taken for one that never does" {
+  (distance, scheme) = (each(1e-2, 1e-4, 1e-6), each(Scheme.all))
+  expect finding_for(a => a.abs() + a * a, -distance, scheme)
+    .is_good_to(-1.0 - 2.0 * distance, 1e-5)
+  expect finding_for(a => a.sign() + a, -distance, scheme).is_good_to(1.0, 1e-5)
+}
+
+test "nor is one near an inflection, where the gaps dip" {
+  var rng = random.new(1)
+  for i in 0..500 {
+    value = F64(i - 250) / 2500.0
+    found = finding_for(a => a.sin() + 1e-6 * rng.float(), value, :forward, noise: 1e-6)
+    expect found.is_good_to(value.cos(), 0.02)
+  }
+}
+
 test "a line suits a wide range of steps, and a huge output only the largest" {
   line = finding_for(a => 3.0 * a, 1.0, :forward)
   expect line.least_step < 1e-8 and line.most_step > 0.1
