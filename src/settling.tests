@@ -10,7 +10,8 @@ fn finding_for(f: fn(F64) -> F64, value: F64, scheme: Scheme, noise: Magnitude =
   for rung in reverse 0..rung_count {
     step = ladder.step(rung)
     (ahead, behind) = (f(value + step), if scheme is :central { f(value - step) } else { unmoved })
-    trials.push(Trial { step, ahead, behind, slope: (ahead - behind) / (scheme.span * step) })
+    slope = (ahead - behind) / (scheme.span * step)
+    if slope.is_finite() { trials.push(Trial { step, ahead, behind, slope }) }
   }
 
   settle(trials, scheme, noise)
@@ -39,6 +40,36 @@ test "an error allows for declared noise, even if none shows" {
 test "an output that stands still at small steps isn't taken to be flat" {
   found = finding_for(a => (a.exp() * 1e6).round() / 1e6, each(0.3, 1.0, 1.7), each(Scheme.all))
   expect found.slope > 1.0 and 1e-5 < found.error < 0.1
+}
+
+type Digits = single | half | six_decimals
+
+fn Digits.round(self, value: F64) -> F64 {
+  match self {
+    :single => F64(F32(value))
+    :half => F64.from_bits(value.bits() >> 42 << 42)
+    :six_decimals => {
+      if value == 0.0 { return 0.0 }
+      place = 10.0.pow(value.abs().log10().floor() - 5.0)
+      (value / place).round() * place
+    }
+  }
+}
+
+test "an output that's kept to a few digits gets an honest error at its root" {
+  (digits, scheme) = (each(Digits.all), each(Scheme.all))
+  for i in 0..200 {
+    root = F64(i) / 200.0
+    found = finding_for(a => digits.round(a.sin() - root.sin()), root, scheme)
+    expect found.is_good_to(root.cos(), if digits is :half { 0.02 } else { 1e-4 })
+  }
+}
+
+test "an output that never moves may have been rounded to its last digit" {
+  scheme = each(Scheme.all)
+  expect finding_for(a => F64(F32(1e9 + a)), 0.3, scheme).error >= 1.0
+  expect finding_for(a => ((0.981 + 0.01 * a) * 100.0).round() / 100.0, 0.0, scheme).error >= 0.01
+  expect finding_for(_ => 2.0.sqrt(), 0.3, scheme).error < 1e-13
 }
 
 test "noise that wasn't declared is measured" {

@@ -4,8 +4,11 @@ import ./sampling { Magnitude, Scheme }
 // The smallest steps are too small to show curvature, so this many calls at them measure noise.
 const calls_for_noise = 10
 
+// An output with more decimal digits than this wasn't rounded to them.
+const most_rounded_digits = 13
+
 // `step` is a size, with no sign. With the forward scheme, `behind` is the output at the point.
-// Lists of trials are in increasing order of step.
+// All four are finite, and lists of trials are in increasing order of step.
 pub data Trial { step: F64, ahead: F64, behind: F64, slope: F64 }
 
 fn Trial.size(self) -> F64 { max(@ahead.abs(), @behind.abs()) }
@@ -14,7 +17,44 @@ fn Trial.size(self) -> F64 { max(@ahead.abs(), @behind.abs()) }
 // what the trials show.
 pub fn noise_levels(trials: [Trial], scheme: Scheme, declared: Magnitude) -> List<F64> {
   seen = max(smallest_jump(trials), scatter(trials, scheme))
-  trials.map(trial => max(declared + F64.epsilon() * trial.size(), seen))
+
+  // An output that's kept to a few digits is rounded more coarsely as it grows, so near a root
+  // the small steps understate its rounding.
+  (precision, digits) = (binary_precision(trials), decimal_digit_count(trials))
+  trials.map(trial => {
+    size = trial.size()
+    last_place = digits.map(count => 10.0.pow(size.log10().floor() + 1.0 - F64(count))) else 0.0
+    max(declared + max(precision * size, last_place), seen)
+  })
+}
+
+// Returns the relative size of the last bit that any of the outputs uses.
+fn binary_precision(trials: [Trial]) -> F64 {
+  var used = u64(1) << 52
+  for trial in trials { used |= trial.ahead.bits() | trial.behind.bits() }
+  F64.epsilon().ldexp(used.trailing_zeros())
+}
+
+// Returns the most significant digits that any of the outputs has, or none if that's too many.
+fn decimal_digit_count(trials: [Trial]) -> Int? {
+  var most = 1
+  for trial in reverse trials {
+    most = max(most, max(count_digits(trial.ahead), count_digits(trial.behind)))
+    if most > most_rounded_digits { return none }
+  }
+
+  most
+}
+
+// Rounding that ends in a multiplication may miss the nearest float, so its neighbors count too.
+fn count_digits(value: F64) -> Int {
+  nearby = [value, value.nextafter(0.0), value.nextafter(F64.max_value().copysign(value))]
+  counts = nearby.map(each => {
+    (digits, _) = each.decimal_digits() else panic("a trial's outputs are finite")
+    "{digits.abs()}".size
+  })
+
+  min(counts[0], min(counts[1], counts[2]))
 }
 
 // A rounded output stands still while the step is small, and then jumps. Returns that jump, or 0.
