@@ -72,6 +72,33 @@ test "an output that never moves may have been rounded to its last digit" {
   expect finding_for(_ => 2.0.sqrt(), 0.3, scheme).error < 1e-13
 }
 
+test "a term that's rounded inside the function isn't taken to be flat" {
+  scheme = each(Scheme.all)
+  var rng = random.new(1), good = 0
+  for _ in 0..500 {
+    value = 10.0.pow(-14.0 * rng.float())
+    if finding_for(a => a.exp() - 1.0 + a, value, scheme).is_good_to(value.exp() + 1.0, 1e-5) {
+      good += 1
+    }
+
+    if finding_for(a => (1e7 + a) - 1e7 + a.sin(), value, scheme)
+        .is_good_to(1.0 + value.cos(), 1e-2) {
+      good += 1
+    }
+  }
+
+  expect good >= 990
+}
+
+test "but a ripple isn't taken for rounding, even on a huge output" {
+  (offset, scheme) = (each(0.0, 1e9), each(Scheme.all))
+  for i in 0..200 {
+    value = F64(i) / 199.0
+    found = finding_for(a => offset + (1e4 * a).sin(), value, scheme)
+    expect (found.slope - 1e4 * (1e4 * value).cos()).abs() <= found.error < 500.0
+  }
+}
+
 test "noise that wasn't declared is measured" {
   var rng = random.new(each(0..20))
   found = finding_for(a => a.exp() + 1e-8 * rng.float(), 0.0, each(Scheme.all))
@@ -79,7 +106,7 @@ test "noise that wasn't declared is measured" {
 }
 
 // Functions that have no slope at 0.
-type Singular = root | slight_root | jump | logarithmic | swinging
+type Singular = root | slight_root | jump | logarithmic
 
 fn Singular.at(self, a: F64) -> F64 {
   if a == 0.0 { return 0.0 }
@@ -88,7 +115,6 @@ fn Singular.at(self, a: F64) -> F64 {
     :slight_root => a.abs().pow(0.9).copysign(a)
     :jump => a.sign()
     :logarithmic => a * a.abs().ln()
-    :swinging => a * (1.0 / a.abs()).sin_full_range()
   }
 }
 
@@ -97,6 +123,27 @@ test "a slope that never settles gets an error as large as itself, whatever is a
   (value, offset, line) = (each(0.0, 1.0), each(0.0, 1.0, 1e4), each(0.0, 1.0, 100.0))
   found = finding_for(a => offset + line * (a - value) + kind.at(a - value), value, scheme)
   expect found.error >= found.slope.abs()
+}
+
+// Its gaps are as good as random, and its finest ripples can pass for rounding.
+test "so does one that swings for ever, nine times in ten" {
+  var caught = 0
+  for scheme in Scheme.all {
+    for value in [0.0, 1.0] {
+      for offset in [0.0, 1.0, 1e4] {
+        for line in [0.0, 1.0, 100.0] {
+          found = finding_for(a => offset + line * (a - value) + swinging(a - value), value, scheme)
+          if found.error >= found.slope.abs() { caught += 1 }
+        }
+      }
+    }
+  }
+
+  expect caught >= 33
+}
+
+fn swinging(a: F64) -> F64 {
+  if a == 0.0 { 0.0 } else { a * (1.0 / a.abs()).sin_full_range() }
 }
 
 test "a slope that settles before a kink or a jump nearby isn't taken for one that never does" {

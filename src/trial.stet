@@ -4,6 +4,15 @@ import ./sampling { Magnitude, Scheme }
 // The smallest steps are too small to show curvature, so this many calls at them measure noise.
 const calls_for_noise = 10
 
+// A wobble is sudden if it's this many times what curvature would make of the one before.
+const sudden_margin = 100.0
+
+// Rounding's first few wobbles are within this ratio of its first, and the first several go both
+// ways. Curvature's grow, and go one way.
+const likeness_margin = 30.0
+const wobbles_alike = 4
+const wobbles_both_ways = 7
+
 // An output with more decimal digits than this wasn't rounded to them.
 const most_rounded_digits = 13
 
@@ -72,9 +81,39 @@ fn smallest_jump(trials: [Trial]) -> F64 {
 // Returns how far the output strays from a smooth curve.
 fn scatter(trials: [Trial], scheme: Scheme) -> F64 {
   wobbles = List.filled_by(max(trials.size - 2, 0), at => wobble(trials[at..at + 3]))
-  sampled = calls_for_noise / scheme.calls_per_group
-  wobbles.first_items(sampled).map(size => size.abs()).max() else 0.0
+  var level = largest(wobbles.first_items(calls_for_noise / scheme.calls_per_group))
+
+  // A term that's rounded inside the function, as exp(a) is in exp(a) - 1 + a near 0, stands still
+  // at the smallest steps while the rest moves. Unlike a ripple, it starts without warning: what
+  // came before is far smaller, or is only the output's own rounding.
+  var before = 0.0
+  for at in 0..wobbles.size - 2 {
+    size = wobbles[at].abs()
+    if size <= before { continue }
+    growth = (trials[at + 1].step / trials[at].step).powi(scheme.order + 1)
+    own_rounding = 2.0 * F64.epsilon() * trials[at].size()
+    if before <= max(size / (sudden_margin * growth), own_rounding) {
+      level = max(level, rounding_from(wobbles[at..]))
+    }
+
+    before = size
+  }
+
+  level
 }
+
+// Returns the size of the rounding whose first jump begins these wobbles, or 0 if it doesn't last.
+fn rounding_from(wobbles: [F64]) -> F64 {
+  // Two wobbles span the first jump, as they would a kink.
+  jump = largest(wobbles[..2])
+  level = largest(wobbles.first_items(wobbles_alike))
+  later = wobbles[2..].first_items(wobbles_both_ways)
+  least = jump / likeness_margin
+  goes_both_ways = later.any(size => size > least) and later.any(size => size < -least)
+  if goes_both_ways and level < likeness_margin * jump { level } else { 0.0 }
+}
+
+fn largest(wobbles: [F64]) -> F64 { wobbles.map(size => size.abs()).max() else 0.0 }
 
 // Returns how far the middle one of three trials is off the line through the other two. The point
 // itself is left out, so that a jump there isn't taken for noise.
