@@ -68,9 +68,12 @@ fn Plan.settle_entries<E>(
   noise: Magnitude,
 ) -> List<Finding> fails E | Problem {
   var findings = List<Finding?>.filled(@sources.size, none)
+  var least_moves = List.filled(outputs.size, F64.infinity())
   for group, inputs in @groups {
     ahead = @try_rungs(f, x, inputs, ladders, 1.0)
     behind = if @scheme is :central { @try_rungs(f, x, inputs, ladders, -1.0) } else { [] }
+    note_least_moves(outputs, ahead, edit least_moves)
+    note_least_moves(outputs, behind, edit least_moves)
     for at in @revealed[group] {
       entry = @pattern.entries[at]
       if entry != @sources[at] { continue }
@@ -81,7 +84,8 @@ fn Plan.settle_entries<E>(
 
   @sources.map(source => {
     at = @pattern.find(source.output, source.input) else panic("a source is in the pattern")
-    findings[at] else panic("each source is settled by its group")
+    finding = findings[at] else panic("each source is settled by its group")
+    finding.with_least_move(least_moves[source.output], noise)
   })
 }
 
@@ -102,6 +106,16 @@ fn Plan.try_rungs<E>(
   }
 
   results
+}
+
+// Keeps the least that any trial has moved each output by, if it moved it at all.
+fn note_least_moves(outputs: [F64], results: [List<F64>], edit least_moves: [F64]) {
+  for moved in results {
+    for output, value in moved {
+      move = (value - outputs[output]).abs()
+      if 0.0 < move < least_moves[output] { least_moves[output] = move }
+    }
+  }
 }
 
 // Returns an entry's trial for each different step that gave it a finite slope. `behind` is only

@@ -33,6 +33,8 @@ pub data Finding {
   // The sizes of the steps that suit this entry.
   least_step: F64,
   most_step: F64,
+  // The output was the same in every trial.
+  is_still: Bool,
 }
 
 pub fn settle(trials: [Trial], scheme: Scheme, declared_noise: Magnitude) -> Finding {
@@ -40,12 +42,13 @@ pub fn settle(trials: [Trial], scheme: Scheme, declared_noise: Magnitude) -> Fin
 
   noises = noise_levels(trials, scheme, declared_noise)
   blurs = List.filled_by(trials.size, at => noises[at] / trials[at].step)
+  is_still = trials.all(trial => trial.slope == 0.0 and trial.ahead == trials[0].ahead)
 
   // A given step may be so tiny that there are no floats for smaller ones.
   if trials.size < fewest_trials {
     Trial { slope, step, .. } = trials[0]
     error = saturated(slope.abs() + noise_margin * blurs[0])
-    return Finding { slope, error, least_step: step, most_step: step }
+    return Finding { slope, error, least_step: step, most_step: step, is_still }
   }
 
   gaps = List.filled_by(trials.size - 1, at => (trials[at + 1].slope - trials[at].slope).abs())
@@ -68,7 +71,15 @@ pub fn settle(trials: [Trial], scheme: Scheme, declared_noise: Magnitude) -> Fin
     error: if never_settles(trials, gaps, blurs) { saturated(error + slope.abs()) } else { error },
     least_step: judged[least].step,
     most_step: judged[most].step,
+    is_still,
   }
+}
+
+// A still output's own digits say little of its rounding, since it may just be a round number. If
+// other inputs moved it, the least that they did says more.
+pub fn Finding.with_least_move(self, least_move: F64, declared_noise: Magnitude) -> Finding {
+  if not @is_still or not least_move.is_finite() { return self }
+  Finding { ..self, error: saturated(noise_margin * (declared_noise + least_move) / @most_step) }
 }
 
 // Returns the error of each trial but the first and the last. A gap is between one trial's slope
