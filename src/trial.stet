@@ -13,6 +13,9 @@ const likeness_margin = 30.0
 const wobbles_alike = 4
 const wobbles_both_ways = 7
 
+// Wobbles that are over this share of the output's largest move are its shape, and not rounding.
+const most_rounded_share = 1e-3
+
 // An output with more decimal digits than this wasn't rounded to them.
 const most_rounded_digits = 13
 
@@ -25,15 +28,19 @@ fn Trial.size(self) -> F64 { max(@ahead.abs(), @behind.abs()) }
 // Returns how far each trial's outputs may be from the truth. That's what was declared, or else
 // what the trials show.
 pub fn noise_levels(trials: [Trial], scheme: Scheme, declared: Magnitude) -> List<F64> {
-  seen = max(smallest_jump(trials), scatter(trials, scheme))
+  roundings = last_places(trials)
+  seen = max(smallest_jump(trials), scatter(trials, roundings, scheme))
+  roundings.map(rounding => max(declared + rounding, seen))
+}
 
-  // An output that's kept to a few digits is rounded more coarsely as it grows, so near a root
-  // the small steps understate its rounding.
+// Returns the size of each trial's last digit. That grows with the output, so near a root the
+// smallest steps would understate it.
+fn last_places(trials: [Trial]) -> List<F64> {
   (precision, digits) = (binary_precision(trials), decimal_digit_count(trials))
   trials.map(trial => {
     size = trial.size()
-    last_place = digits.map(count => 10.0.pow(size.log10().floor() + 1.0 - F64(count))) else 0.0
-    max(declared + max(precision * size, last_place), seen)
+    decimal_place = digits.map(count => 10.0.pow(size.log10().floor() + 1.0 - F64(count)))
+    max(precision * size, decimal_place else 0.0)
   })
 }
 
@@ -79,21 +86,23 @@ fn smallest_jump(trials: [Trial]) -> F64 {
 }
 
 // Returns how far the output strays from a smooth curve.
-fn scatter(trials: [Trial], scheme: Scheme) -> F64 {
+fn scatter(trials: [Trial], roundings: [F64], scheme: Scheme) -> F64 {
   wobbles = List.filled_by(max(trials.size - 2, 0), at => wobble(trials[at..at + 3]))
   var level = largest(wobbles.first_items(calls_for_noise / scheme.calls_per_group))
 
   // A term that's rounded inside the function, as exp(a) is in exp(a) - 1 + a near 0, stands still
   // at the smallest steps while the rest moves. Unlike a ripple, it starts without warning: what
   // came before is far smaller, or is only the output's own rounding.
+  most_rounding = most_rounded_share * largest(trials.map(trial => trial.slope * trial.step))
   var before = 0.0
   for at in 0..wobbles.size - 2 {
     size = wobbles[at].abs()
     if size <= before { continue }
     growth = (trials[at + 1].step / trials[at].step).powi(scheme.order + 1)
-    own_rounding = 2.0 * F64.epsilon() * trials[at].size()
-    if before <= max(size / (sudden_margin * growth), own_rounding) {
-      level = max(level, rounding_from(wobbles[at..]))
+    own_rounding = 2.0 * roundings[at + 1]
+    if size > own_rounding and before <= max(size / (sudden_margin * growth), own_rounding) {
+      rounding = rounding_from(wobbles[at..])
+      if rounding < most_rounding { level = max(level, rounding) }
     }
 
     before = size
@@ -113,7 +122,7 @@ fn rounding_from(wobbles: [F64]) -> F64 {
   if goes_both_ways and level < likeness_margin * jump { level } else { 0.0 }
 }
 
-fn largest(wobbles: [F64]) -> F64 { wobbles.map(size => size.abs()).max() else 0.0 }
+fn largest(values: [F64]) -> F64 { values.map(value => value.abs()).max() else 0.0 }
 
 // Returns how far the middle one of three trials is off the line through the other two. The point
 // itself is left out, so that a jump there isn't taken for noise.
