@@ -90,6 +90,14 @@ test "a term that's rounded inside the function isn't taken to be flat" {
   expect good >= 990
 }
 
+// At these points the two terms' roundings happen to keep in step over the smallest steps.
+test "a small difference of large terms has their rounding, even if it doesn't show" {
+  i = each(266_894.0, 597_666.0, 698_907.0, 815_193.0)
+  (before, value, after) = ((i - 1.0).sin(), i.sin(), (i + 1.0).sin())
+  found = finding_for(a => (a - after).exp() - (before - a).exp(), value, :forward)
+  expect found.is_good_to((value - after).exp() + (before - value).exp(), 1e-6)
+}
+
 test "but a ripple isn't taken for rounding, even on a huge output" {
   (offset, scheme) = (each(0.0, 1e9), each(Scheme.all))
   for i in 0..200 {

@@ -37,10 +37,11 @@ pub fn noise_levels(trials: [Trial], scheme: Scheme, declared: Magnitude) -> Lis
 // smallest steps would understate it.
 fn last_places(trials: [Trial]) -> List<F64> {
   (precision, digits) = (binary_precision(trials), decimal_digit_count(trials))
+  grid = binary_grid(trials)
   trials.map(trial => {
     size = trial.size()
     decimal_place = digits.map(count => 10.0.pow(size.log10().floor() + 1.0 - F64(count)))
-    max(precision * size, decimal_place else 0.0)
+    max(max(precision * size, grid), decimal_place else 0.0)
   })
 }
 
@@ -49,6 +50,25 @@ fn binary_precision(trials: [Trial]) -> F64 {
   var used = u64(1) << 52
   for trial in trials { used |= trial.ahead.bits() | trial.behind.bits() }
   F64.epsilon().ldexp(used.trailing_zeros())
+}
+
+// Returns the largest power of two that all the outputs are multiples of, or 0 if they're all 0.
+// A small difference of large terms keeps their last bit, and so shows their rounding.
+fn binary_grid(trials: [Trial]) -> F64 {
+  var grid = F64.infinity()
+  for trial in trials {
+    grid = min(grid, min(last_bit(trial.ahead), last_bit(trial.behind)))
+  }
+
+  if grid.is_finite() { grid } else { 0.0 }
+}
+
+// Returns what the last bit that's set is worth, which for 0 is infinite.
+fn last_bit(value: F64) -> F64 {
+  if value == 0.0 { return F64.infinity() }
+  (size, bits) = (value.abs(), value.abs().bits())
+  is_power_of_two = bits.trailing_zeros() >= 52
+  if is_power_of_two { size } else { size - F64.from_bits(bits & (bits - 1)) }
 }
 
 // Returns the most significant digits that any of the outputs has, or none if that's too many.

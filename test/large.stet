@@ -37,6 +37,29 @@ fn check_plan(plan: Plan, point: [F64]) {
   }
 }
 
+fn check_careful(plan: Plan, point: [F64]) {
+  start = Clock.monotonic()
+  var calls = 0
+  estimate = plan.careful_estimate(point, x => {
+    calls += 1
+    gradient(x)
+  })
+
+  Console.print("careful {plan.kind}: {calls} calls in {Clock.monotonic() - start}")
+  if calls != 155 or plan.careful_calls() != 155 { panic("a band of three should take 155 calls") }
+  if estimate.check is not :passed { panic("an ordinary function should pass") }
+
+  var outside = 0
+  for i in 0..size - 1 {
+    exact = -(point[i] - point[i + 1]).exp()
+    error = estimate.errors().get(i, i + 1)
+    if not estimate.matrix().get(i, i + 1).is_near(exact, error) { outside += 1 }
+    if error > 1e-5 * exact.abs() { panic("the error between {i} and the next is too large") }
+  }
+
+  if outside > size / 100 { panic("{outside} slopes are outside their errors") }
+}
+
 fn main() {
   point = List.filled_by(size, i => F64(i).sin())
   start = Clock.monotonic()
@@ -53,4 +76,5 @@ fn main() {
 
   check_plan(Plan.for_jacobian(pattern), point)
   check_plan(Plan.for_hessian(pattern), point)
+  check_careful(Plan.for_hessian(pattern), point)
 }
