@@ -14,21 +14,34 @@ pub type CarefulEstimate {
   pub readonly unchecked_matrix: Matrix,
   unchecked_errors: Matrix,
 }
+  claim @unchecked_errors.pattern.entries == @unchecked_matrix.pattern.entries
+  claim every error in @unchecked_errors.values { error >= 0.0 }
 
 // Returns the slopes, unless the spot check failed. One that's inconclusive or skipped hasn't.
 pub fn CarefulEstimate.matrix(self) -> read Matrix fails Problem {
+  claim fails == (@check is :incomplete(_))
+  claim if @check is :incomplete(named) { fails :incomplete_pattern(named) }
+  claim if succeeds { identical(result, @unchecked_matrix) }
+
   if @check is :incomplete(outputs) { fail :incomplete_pattern(outputs) }
   @unchecked_matrix
 }
 
 // Returns how far each slope may be from the truth, unless the spot check failed.
 pub fn CarefulEstimate.errors(self) -> read Matrix fails Problem {
+  claim fails == (@check is :incomplete(_))
+  claim if @check is :incomplete(named) { fails :incomplete_pattern(named) }
+  claim if succeeds { identical(result, @unchecked_errors) }
+
   if @check is :incomplete(outputs) { fail :incomplete_pattern(outputs) }
   @unchecked_errors
 }
 
 // Says how many times `careful_estimate` will call the function, including the spot check.
 pub fn Plan.careful_calls(self) -> Int {
+  // Only the groups take more calls than in an ordinary estimate, and they take 50 each.
+  claim result - 50 * @groups.size == @calls() - @scheme.calls_per_group * @groups.size
+
   1 + @groups.size * careful_calls_per_group + @check_directions * @scheme.calls_per_direction
 }
 
@@ -42,6 +55,47 @@ pub fn Plan.careful_estimate<E>(
   f: fn([F64]) -> List<F64> fails E,
   options: Options = Options {},
 ) -> CarefulEstimate fails E | Problem {
+  claim if succeeds { evaluate.calls.size == @careful_calls() }
+  claim evaluate.calls.size <= @careful_calls()
+  claim before choose_steps(_) { evaluate never called }
+  claim before evaluate(_) { choose_steps returned _ }
+
+  claim if succeeds {
+    any evaluate(_, point) returned found {
+      identical(point, x) and identical(found, result.outputs)
+    }
+  }
+
+  claim if succeeds {
+    result.unchecked_matrix.pattern.entries == @pattern.entries and result.steps.size == x.size
+  }
+
+  // The verdict is the spot check's, on the slopes and the steps that are returned.
+  claim if succeeds {
+    any Plan.run_check(_, _, _, _, steps, slopes) returned verdict {
+      result.check == verdict
+        and identical(steps, result.steps)
+        and identical(slopes, result.unchecked_matrix)
+    }
+  }
+
+  claim if succeeds { (result.check is :skipped) == (@check_directions == 0) }
+  claim if succeeds and result.check is :passed {
+    every entry in @pattern.entries { spot_check.has_slope(result.unchecked_matrix, entry.output) }
+  }
+
+  // A Hessian and its errors are exactly symmetric.
+  claim if succeeds and @kind is :hessian {
+    every i, a in @pattern.entries {
+      every j, b in @pattern.entries {
+        if a == b.flipped() {
+          identical(result.unchecked_matrix.values[i], result.unchecked_matrix.values[j])
+            and identical(result.unchecked_errors.values[i], result.unchecked_errors.values[j])
+        }
+      }
+    }
+  }
+
   if x.size != @pattern.input_count { fail Problem.wrong_input_count(@pattern.input_count, x.size) }
   usual_steps = choose_steps(x, options.steps, @scheme.relative_step)
   ladders = List.filled_by(
@@ -67,9 +121,24 @@ fn Plan.settle_entries<E>(
   ladders: [Ladder],
   noise: Magnitude,
 ) -> List<Finding> fails E | Problem {
+  claim if succeeds {
+    evaluate.calls.size == @groups.size * careful_calls_per_group
+  }
+
+  claim evaluate.calls.size <= @groups.size * careful_calls_per_group
+  claim if succeeds {
+    result.size == @sources.size and every i, a in @sources {
+      every j, b in @sources {
+        if a == b { identical(result[i], result[j]) }
+      }
+    }
+  }
+
   var findings = List<Finding?>.filled(@sources.size, none)
   var least_moves = List.filled(outputs.size, F64.infinity())
   for group, inputs in @groups {
+    invariant evaluate.calls.size == group * careful_calls_per_group
+
     ahead = @try_rungs(f, x, inputs, ladders, 1.0)
     behind = if @scheme is :central { @try_rungs(f, x, inputs, ladders, -1.0) } else { [] }
     note_least_moves(outputs, ahead, edit least_moves)
@@ -98,6 +167,9 @@ fn Plan.try_rungs<E>(
   ladders: [Ladder],
   multiple: F64,
 ) -> List<List<F64>> fails E | Problem {
+  claim if succeeds { evaluate.calls.size == @rung_count() }
+  claim evaluate.calls.size <= @rung_count()
+
   var steps = List.filled(x.size, 0.0), results = List<List<F64>>()
   for rung in 0..@rung_count() {
     for input in inputs { steps[input] = ladders[input].step(rung) }
