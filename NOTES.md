@@ -24,6 +24,9 @@
 - The spot check takes two calls for each direction, or three with `:central`, and no more. The false alarms that README.md lists are its limits.
 - A bad point or step is refused before the function is called. A step is bad if it's too small to move its input both up and down, or if two of them would overflow it. Probing takes a random share of each step, as little as a quarter, from the point and from one close by, and refuses the step if such a share is bad.
 - An output that isn't finite at any point that's tried ends the estimate or the probing, even if the pattern gives it no entries. The exception is a careful estimate's trial step, which is only ruled out for that output, unless that leaves an entry with too few steps to judge.
+- A careful estimate refuses just the points and steps that an ordinary one does. If a given step is so tiny that there aren't three different floats to try, the slope's error is at least as large as itself.
+- An entry whose slope overflows at all but two of a careful estimate's steps fails as `:slope_not_finite`. An error that would overflow is the largest float, and one for a slope that isn't 0 is never under 1e-12 of it.
+- The steps that a careful estimate returns stay below the largest that it tried, and the largest at which an entry was finite, since the spot check goes beyond them. So a given step comes back smaller, unless it's only a float or two wide.
 - Probing refuses a function whose outputs at one point differ by more than twice the declared noise, since they'd seem to depend on everything.
 - The verdict is `:incomplete` if any output appears so, and then names only those. Otherwise it's `:inconclusive` if any output is, and else `:passed`. Outputs are named in increasing order.
 - The spot check's tolerance is measured at the smallest step of any input, so one tiny step makes it stricter for every output, and can make them all inconclusive.

@@ -36,6 +36,30 @@ test "README.md's example passes" {
   expect "{probed_plan.groups.size} groups, {probed.check}" == "2 groups, passed"
 }
 
+fn rates(x: [F64]) -> List<F64> {
+  (a, b, c) = (x[0], x[1], x[2])
+  [-0.04 * a + 1e4 * b * c, 0.04 * a - 1e4 * b * c - 3e7 * b * b, 3e7 * b * b]
+}
+
+test "so does its example of a careful estimate" {
+  planned = Plan.for_jacobian(Pattern.of_rows(3, [[0, 1, 2], [0, 1, 2], [1]]))
+  expect planned.careful_calls() == 155 and planned.calls() == 8
+  expect planned.estimate([5e-4, 2e-9, 0.9995], rates).matrix().get(2, 1).to_fixed(3) == "0.567"
+
+  careful: CarefulEstimate = planned.careful_estimate([5e-4, 2e-9, 0.9995], rates)
+  expect careful.matrix().get(2, 1).to_fixed(4) == "0.1200" and careful.errors().get(2, 1) < 1e-6
+
+  nearby = planned.estimate([5.05e-4, 2.02e-9, 0.9994], rates, Options { steps: careful.steps })
+  expect nearby.matrix().get(2, 1).to_fixed(4) == "0.1212"
+}
+
+test "a kink nearby fools a careful estimate, unless its steps stop short of the kink" {
+  (steps, slope): (List<F64>?, F64) = each((none, 1.0), ([5e-4], 0.0))
+  careful = Plan.for_jacobian(Pattern.banded(1, 0, 0))
+    .careful_estimate([-0.001], x => [max(x[0], 0.0)], Options { steps })
+  expect careful.matrix().get(0, 0).is_near(slope, 0.05)
+}
+
 test "a pattern that's given isn't probed for" {
   var calls = 0
   (found, estimate) = jacobian(
