@@ -210,6 +210,13 @@ test "it names just the outputs that lack an entry" (
   expect found.check == if expected.is_empty() { :passed } else { :incomplete(expected) }
 }
 
+test "an input that's left out of a huge output is noticed, wherever the point is" {
+  plan = Plan.for_jacobian(Pattern.of_rows(2, [[0]]), each(Scheme.all))
+  point: List<F64> = [each(0.002, 0.3, -1.0, 3.0), each(0.05, 0.7, -2.0)]
+  offset = each(1e6, 1e9)
+  expect plan.careful_estimate(point, x => [offset + x[0] + 2.0 * x[1]]).check == :incomplete([0])
+}
+
 test "a slope as large as its output's largest is missed at most 1 time in 20" {
   (scheme, size) = (each(Scheme.all), 10.0.powi(each(0..=12)))
   plan = each(

@@ -13,6 +13,12 @@ test "a ladder runs from nearly a fifth of an input, or of 1, to far below the i
   expect (steps[steps.size - 1] / bottom).is_near(1.0, 0.01)
 }
 
+test "inputs of ordinary sizes shrink by one ratio" {
+  rung_count = each(25, 50)
+  ratio = Ladder.new(each(1e-3, 0.3, -0.7, 40.0, 1e12), none, rung_count).ratio
+  expect ratio.is_near(Ladder.new(1.0, none, rung_count).ratio, 1e-12)
+}
+
 test "a given step is the top of its ladder, unless it's over the limit" {
   expect steps_of(1.0, -0.125, 25)[0] == -0.125
   expect steps_of(1.0, -10.0, 25)[0].is_near(-0.19, 1e-15)
