@@ -97,7 +97,9 @@ fn judge(trials: [Trial], gaps: [F64], blurs: [F64], scheme: Scheme) -> List<Mag
     step = trials[at].step
     below = gaps[at - 1] / (1.0 - (trials[at - 1].step / step).powi(scheme.order))
     above = gaps[at] / ((trials[at + 1].step / step).powi(scheme.order) - 1.0)
-    curvature = max(max(below, above), unexplained)
+
+    // It's a sum, so that the step with the least curvature still wins under a large gap.
+    curvature = max(below, above) + unexplained
     floor = least_relative_error * trials[at].slope.abs()
     errors.push(saturated(curvature_margin * curvature + noise_margin * blurs[at] + floor))
   }

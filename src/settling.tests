@@ -98,6 +98,17 @@ test "a small difference of large terms has their rounding, even if it doesn't s
   expect found.is_good_to((value - after).exp() + (before - value).exp(), 1e-6)
 }
 
+test "where such rounding is missed and widens the error, the slope is still the best one" {
+  start = 1.2369946406381471 + 0.7 * -0.5122136961909098
+  found = finding_for(
+    b => 0.7 * ((1.2369946406381471 + 0.7 * b).sin() - start.sin()),
+    -0.5122136961909098,
+    :central,
+  )
+
+  expect found.slope.is_near(0.49 * start.cos(), min(found.error, 1e-9))
+}
+
 test "but a ripple isn't taken for rounding, even on a huge output" {
   (offset, scheme) = (each(0.0, 1e9), each(Scheme.all))
   for i in 0..200 {
