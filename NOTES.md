@@ -2,6 +2,7 @@
 
 ## Open questions about the spec
 - **Does a careful estimate keep to a fifth of each input even if I give larger steps?** I took it that it does, since given steps are only the largest that it may use. So both limits hold at once, and a step of 10 at 1 is cut down, and not refused.
+- **Is rule 10 meant to cover a slope that no trial can show?** I took it that it isn't, as with rule 9. A bend that's smaller than the output's noise, such as that of `sqrt(a)` at 1e-14 with noise of 1e-6, leaves no trace. Nor does a slope in an output that's rounded to 0 in every trial. Their errors may be too small.
 
 ## Rules that must always hold
 1. In a Jacobian plan, no two inputs in a group affect the same output.
