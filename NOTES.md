@@ -1,8 +1,7 @@
 # Notes
 
 ## Open questions about the spec
-- **Does a careful estimate keep to a fifth of each input even if I give larger steps?** I took it that it does, since given steps are only the largest that it may use. So both limits hold at once, and a step of 10 at 1 is cut down, and not refused.
-- **Is rule 10 meant to cover a slope that no trial can show?** I took it that it isn't, as with rule 9. A bend that's smaller than the output's noise, such as that of `sqrt(a)` at 1e-14 with noise of 1e-6, leaves no trace. Nor does a slope in an output that's rounded to 0 in every trial. Their errors may be too small.
+None.
 
 ## Rules that must always hold
 1. In a Jacobian plan, no two inputs in a group affect the same output.
@@ -14,12 +13,17 @@
 7. I never get a matrix with a NaN or an infinity in it. I'm told which input or output was at fault.
 8. The spot check says when it couldn't tell. An output is inconclusive if the check could well have overlooked a missed slope as large as that output's largest, along any input, even if its row lists every input. One whose slopes are all 0 is inconclusive, unless it has no entries and never moved in the check.
 9. With two or more directions, a pattern that lacks a slope as large as its output's largest gets `:passed` at most one time in 20. That doesn't cover a slope that moves nothing in the check.
-10. For a smooth function with a complete pattern, at least 99 in 100 of a careful estimate's slopes are within their errors of the truth, also if its outputs are coarsely rounded or have the noise that I declared.
-11. A careful estimate's errors are finite and never negative, a Hessian's are exactly symmetric, and they're withheld whenever the slopes are. A slope that never settles as the step shrinks gets an error at least as large as itself.
-12. A careful estimate moves no input by more than a fifth of its size, or by 0.2 if it's smaller than 1, or by more than two of the steps that I gave. Only the central scheme moves an input against its step's sign.
+10. For a smooth function with a complete pattern, at least 99 in 100 of a careful estimate's slopes are within their errors of the truth, also if its outputs are coarsely rounded or have the noise that I declared. An error needn't allow for what no trial can show. A term that's rounded inside my function isn't covered either, and is a limit in README.md.
+11. A careful estimate's errors are finite and never negative, a Hessian's are exactly symmetric, and they're withheld whenever the slopes are. A slope that never settles as the step shrinks gets an error at least as large as itself, unless its drift is lost in the noise.
+12. A careful estimate moves no input by more than a fifth of its size, or by 0.2 if it's smaller than 1, or by more than two of the steps that I gave. A step that I give is cut down to that fifth, and not refused. Only the central scheme moves an input against its step's sign.
 13. An ordinary estimate by the same plan, at the same point, accepts the steps that a careful one returns. They keep the signs of those that I gave.
+14. The cutoff only ever clears a slight slope: one whose size is less than the cutoff times that of its output's largest. A tie isn't slight. Every other slope is exactly as it would be with no cutoff.
+15. The cutoff changes neither the matrix's pattern and order, nor the calls, the outputs, the verdict or the steps that are found. The default of 0 changes nothing.
 
 ## Other rules
+- A slight slope comes back as exactly 0, with no minus sign, in the unchecked matrix too. But a Hessian keeps one whose mirror image isn't slight, since clearing one of the pair would break rule 2, and clearing both rule 14.
+- A careful estimate adds the size of a slope that it clears to that slope's error, so that rule 10 holds of the 0.
+- The cutoff times the largest slope is rounded as any product of floats is. So 1 beside 10 ties with a cutoff of 0.1, but 7 beside 100 is slight with one of 0.07, whose float is a little larger.
 - The function behind a Hessian is its gradient. Hessians from values alone aren't offered.
 - Declared noise doesn't choose an ordinary estimate's steps. Where it swamps them, the verdict is `:inconclusive`.
 - The spot check takes two calls for each direction, or three with `:central`, and no more. The false alarms that README.md lists are its limits.
@@ -37,5 +41,5 @@
 - A Hessian's matrix has both triangles. Its diagonal isn't added to the pattern for you.
 - Planning passes over the pattern about once for each group. So a Jacobian with an output that depends on every input takes quadratic time to plan, as it does to estimate.
 - An input that no output depends on is still nudged, with the first group.
-- `Matrix.get` outside the matrix's shape, a product with a vector of the wrong size, and a negative size, tolerance or noise are the caller's mistakes, and panic.
+- `Matrix.get` outside the matrix's shape, a product with a vector of the wrong size, a negative size, tolerance or noise, and a cutoff that isn't from 0 to 1 are the caller's mistakes, and panic.
 - The message for an incomplete pattern or an inconclusive check lists its first ten outputs. The failure or the verdict itself holds them all.
