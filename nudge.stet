@@ -13,6 +13,7 @@ import ./src/sampling
 import ./src/spot_check
 
 pub type CarefulEstimate = plan.CarefulEstimate
+pub type Cutoff = matrix.Cutoff
 pub type Entry = pattern.Entry
 pub type Estimate = plan.Estimate
 pub type Kind = grouping.Kind

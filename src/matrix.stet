@@ -1,4 +1,5 @@
 // A sparse matrix of slopes.
+import ./grouping { Kind }
 import ./pattern { Entry, Pattern }
 import ./problem { Problem }
 
@@ -6,6 +7,9 @@ import ./problem { Problem }
 pub type Matrix { pub readonly pattern: Frozen<Pattern>, pub readonly values: List<F64> }
   claim @values.size == @pattern.entries.size
   claim every value in @values { value.is_finite() }
+
+// A slope is slight if its size is less than this share of its output's largest.
+pub type Cutoff = F64 where 0.0 <= it <= 1.0
 
 pub fn from_slopes(take pattern: Frozen<Pattern>, take values: List<F64>) -> Matrix fails Problem {
   proved require values.size == pattern.entries.size
@@ -19,6 +23,32 @@ pub fn from_slopes(take pattern: Frozen<Pattern>, take values: List<F64>) -> Mat
   }
 
   Matrix { pattern, values }
+}
+
+// Sets each slight slope to 0. A Hessian has to stay symmetric, so there a slope is only cleared if
+// it's slight for its mirror image's output too.
+pub fn without_slight(take slopes: Matrix, kind: Kind, cutoff: Cutoff) -> Matrix {
+  if cutoff == 0.0 { return slopes }
+
+  limits = slight_limits(slopes, cutoff)
+  for at, entry in slopes.pattern.entries {
+    size = slopes.values[at].abs()
+    if size < limits[entry.output] and (kind is :jacobian or size < limits[entry.input]) {
+      slopes.values[at] = 0.0
+    }
+  }
+
+  slopes
+}
+
+// Returns, for each output, the size under which its slopes are slight.
+fn slight_limits(slopes: Matrix, cutoff: Cutoff) -> List<F64> {
+  var limits = List.filled(slopes.pattern.output_count, 0.0)
+  for at, entry in slopes.pattern.entries {
+    limits[entry.output] = max(limits[entry.output], cutoff * slopes.values[at].abs())
+  }
+
+  limits
 }
 
 // Returns an output's slope along an input, which is 0 if the pattern has no such entry.

@@ -3,7 +3,7 @@ part careful
 
 import ./grouping { Grouping, Kind, keeps_apart, lists_each_once, positions_by_key }
 import ./ladder { Ladder }
-import ./matrix { Matrix }
+import ./matrix { Cutoff, Matrix }
 import ./pattern { Entry, Pattern }
 import ./problem { Problem }
 import ./sampling { Magnitude, Scheme, choose_steps, evaluate, nudged }
@@ -48,6 +48,8 @@ pub data Options {
   noise: Magnitude = 0.0,
   // Chooses the spot check's directions.
   seed: Int = 0,
+  // A slope that's smaller than this share of its output's largest comes back as 0.
+  cutoff: Cutoff = 0.0,
 }
 
 pub type Estimate {
@@ -221,8 +223,11 @@ pub fn Plan.estimate<E>(
   steps = choose_steps(x, options.steps, @scheme.relative_step)
   outputs = evaluate(f, x, @pattern.output_count)
   slopes = @recover(f, x, outputs, steps)
+
+  // The check comes first, or it would take a slope that was cleared for one that was missed.
   check = @run_check(f, x, outputs, steps, slopes, options)
-  Estimate { outputs, check, unchecked_matrix: slopes }
+  cleaned = matrix.without_slight(slopes, @kind, options.cutoff)
+  Estimate { outputs, check, unchecked_matrix: cleaned }
 }
 
 // Spot-checks the slopes that were found at x, where f returned `outputs`.

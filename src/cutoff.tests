@@ -1,0 +1,211 @@
+// Tests the cutoff, which clears slight slopes. The owner's cases come first.
+import sim
+import tasks
+import ./grouping { Kind }
+import ./matrix { Cutoff, Matrix }
+import ./pattern { Entry, Pattern }
+import ./plan { Options, Plan }
+import ./samples { Index }
+import ./sampling { Scheme }
+
+const exact_step = 1.0 / 1024.0
+
+// Unlike ==, this tells 0 from -0.
+fn are_same(found: [F64], expected: [F64]) -> Bool {
+  found.map(value => value.bits()) == expected.map(value => value.bits())
+}
+
+fn one_output(input_count: Size, scheme: Scheme = :forward) -> Plan {
+  Plan.for_jacobian(Pattern.of_rows(input_count, [List.filled_by(input_count, i => i)]), scheme)
+}
+
+fn parabola(x: [F64]) -> List<F64> { [x[0] + x[1] * x[1]] }
+
+test "fuzz comes back as 0, and its entry stays in the pattern" {
+  plan = one_output(2)
+  expect plan.estimate([1.0, 0.0], parabola).matrix().get(0, 1).is_near(1.5e-8, 1e-9)
+
+  var calls = 0
+  found = plan.estimate(
+    [1.0, 0.0],
+    x => {
+      calls += 1
+      parabola(x)
+    },
+    Options { cutoff: 1e-6 },
+  )
+
+  expect are_same(found.matrix().values, [1.0, 0.0])
+  expect found.matrix().pattern.has(0, 0) and found.matrix().pattern.has(0, 1)
+  expect found.check == :passed and calls == 7
+}
+
+fn unequal_outputs(x: [F64]) -> List<F64> { [1000.0 * x[0] + x[1], 0.001 * x[0] + 0.002 * x[1]] }
+
+test "a slope is only compared with its own output's" {
+  plan = Plan.for_jacobian(Pattern.banded(2, 1, 1), each(Scheme.all))
+  plain = plan.estimate([1.0, 1.0], unequal_outputs).matrix().values
+  found = plan.estimate([1.0, 1.0], unequal_outputs, Options { cutoff: 0.01 })
+  expect are_same(found.matrix().values, [plain[0], 0.0, plain[2], plain[3]])
+  expect found.check == :passed
+}
+
+test "a tie is kept, and a negative slope is cleared with no minus sign" {
+  options = Options { steps: List.filled(3, exact_step), cutoff: 0.25 }
+  found = one_output(3).estimate([0.0, 0.0, 0.0], x => [-4.0 * x[0] + x[1] - 0.5 * x[2]], options)
+  expect are_same(found.matrix().values, [-4.0, 1.0, 0.0])
+}
+
+test "a cutoff of 1 keeps just each output's largest slopes" {
+  options = Options { steps: List.filled(3, exact_step), cutoff: 1.0 }
+  found = Plan.for_jacobian(Pattern.of_rows(3, [[0, 1, 2], [0, 1]]))
+    .estimate([0.0, 0.0, 0.0], x => [2.0 * x[0] - 2.0 * x[1] + x[2], x[0] * x[1]], options)
+  expect are_same(found.matrix().values, [2.0, -2.0, 0.0, 0.0, 0.0])
+  expect found.check == :inconclusive([1])
+}
+
+type Called {}
+
+fn estimate_with(cutoff: F64) {
+  _ = one_output(1).estimate([0.0], _ => fail Called {}, Options { cutoff })
+}
+
+test "a cutoff that isn't from 0 to 1 panics before the function is called" {
+  sim.allow_panics(1)
+  cutoff = each(1.5, -0.1, 1.0.nextafter(2.0), -5e-324, F64.infinity(), F64.nan())
+  expect tasks.isolated(f: () => estimate_with(cutoff)) fails tasks.StopReport { .. }
+  expect estimate_with(each(0.0, 1.0)) fails Called {}
+}
+
+test "a Hessian's slight pair is cleared" {
+  found = Plan.for_hessian(Pattern.banded(2, 1, 1))
+    .estimate([0.0, 0.0], x => [2.0 * x[0] + 1e-9 * x[1], 1e-9 * x[0] + 2.0 * x[1]], Options {
+      cutoff: 1e-6,
+    })
+
+  expect are_same(found.matrix().values, [2.0, 0.0, 0.0, 2.0])
+}
+
+test "an incomplete matrix is still withheld, and the unchecked one is cleaned" {
+  found = Plan.for_jacobian(Pattern.of_rows(3, [[0, 2]]))
+    .estimate([1.0, 1.0, 1.0], x => [x[0] + x[1] + 0.001 * x[2]], Options { cutoff: 0.01 })
+  expect found.check == :incomplete([0])
+  expect found.matrix() fails :incomplete_pattern([0])
+  expect are_same([found.unchecked_matrix.get(0, 2)], [0.0])
+}
+
+test "a weak band of ten thousand keeps just its diagonal" {
+  var calls = 0
+  found = Plan.for_jacobian(Pattern.banded(10_000, 1, 1))
+    .estimate(
+      List.filled_by(10_000, i => 1.0 + F64(i) / 10_000.0),
+      x => {
+        calls += 1
+        List.filled_by(
+          x.size,
+          i => x[i] + 1e-6 * ((x.get(i - 1) else 0.0) + (x.get(i + 1) else 0.0)),
+        )
+      },
+      Options { cutoff: 1e-4 },
+    )
+
+  slopes = found.matrix()
+  expect found.check == :passed and calls == 8 and slopes.values.size == 29_998
+  for at, entry in slopes.pattern.entries {
+    expect (slopes.values[at] != 0.0) == (entry.output == entry.input)
+  }
+}
+
+test "a Hessian keeps a pair that's slight for only one of its outputs" {
+  (first, last) = each((1024.0, 2.0), (2.0, 1024.0))
+  found = Plan.for_hessian(Pattern.banded(2, 1, 1), each(Scheme.all))
+    .estimate([0.0, 0.0], x => [first * x[0] + x[1], x[0] + last * x[1]], Options {
+      steps: [exact_step, exact_step],
+      cutoff: 0.01,
+    })
+
+  expect are_same(found.matrix().values, [first, 1.0, 1.0, last])
+}
+
+test "a slope of -0 is only slight beside a larger one, and with a cutoff" {
+  (first, cutoff, expected) = each((1.0, 1e-6, 0.0), (1.0, 0.0, -0.0), (0.0, 1.0, -0.0))
+  options = Options { steps: [exact_step, -exact_step], cutoff }
+  found = one_output(2).estimate([0.0, 0.0], x => [first * x[0]], options)
+  expect are_same(found.matrix().values, [first, expected])
+}
+
+test "a tie is judged by the rounded product" {
+  (largest, slope, cutoff, expected) = each((10.0, 1.0, 0.1, 1.0), (100.0, 7.0, 0.07, 0.0))
+  options = Options { steps: [exact_step, exact_step], cutoff }
+  found = one_output(2).estimate([0.0, 0.0], x => [largest * x[0] + slope * x[1]], options)
+  expect are_same(found.matrix().values, [largest, expected])
+}
+
+// The ticket's definition, worked out the slow way.
+fn is_slight(slopes: Matrix, entry: Entry, cutoff: F64) -> Bool {
+  sizes = List.filled_by(slopes.pattern.input_count, input => slopes.get(entry.output, input).abs())
+  slopes.get(entry.output, entry.input).abs() < cutoff * (sizes.max() else 0.0)
+}
+
+fn expect_cleaned(found: Matrix, plain: Matrix, kind: Kind, cutoff: F64) {
+  expected = plain.pattern.entries.map(entry => {
+    is_cleared = is_slight(plain, entry, cutoff)
+      and (kind is :jacobian or is_slight(plain, entry.flipped(), cutoff))
+    if is_cleared { 0.0 } else { plain.get(entry.output, entry.input) }
+  })
+
+  expect found.pattern.entries == plain.pattern.entries and are_same(found.values, expected)
+}
+
+// Slopes and cutoffs are near powers of two, so that many of them tie.
+type Factor = Int where -2 <= it <= 2
+type Halvings = Int where 0 <= it <= 6
+data Term { output: Index, input: Index, factor: Factor, halvings: Halvings }
+
+data Trial {
+  terms: List<Term>,
+  // A term that the pattern may lack.
+  missed: Term?,
+  kind: Kind,
+  scheme: Scheme,
+  is_checked: Bool,
+  // With none, the cutoff is 0.
+  halvings: Halvings?,
+}
+
+fn Trial.cutoff(self) -> Cutoff { @halvings.map(count => 1.0.ldexp(-count)) else 0.0 }
+
+fn Trial.plan(self) -> Plan {
+  pattern = samples.square_of(@terms.map(term => (term.output, term.input)))
+  directions = if @is_checked { 2 } else { 0 }
+  match @kind {
+    :jacobian => Plan.for_jacobian(pattern, @scheme, directions)
+    :hessian => Plan.for_hessian(pattern, @scheme, directions)
+  }
+}
+
+fn Trial.call(self, x: [F64], edit visited: List<List<F64>>) -> List<F64> {
+  visited.push(x)
+  var outputs = List.filled(8, 0.0), terms = copy @terms
+  if @missed is some(term) { terms.push(term) }
+  for term in terms {
+    slope = F64(term.factor).ldexp(-term.halvings)
+    outputs[term.output] += slope * x[term.input]
+    if @kind is :hessian { outputs[term.input] += slope * x[term.output] }
+  }
+
+  outputs
+}
+
+const point: List<F64> = [3.0, -1.0, 4.0, 0.0, -5.0, 9.0, 2.0, -6.0]
+
+test "an estimate is as it would be with no cutoff, but for its slight slopes" (trial: Trial) {
+  (plan, cutoff) = (trial.plan(), trial.cutoff())
+  steps = point.map(value => exact_step.copysign(value))
+  var plain_points = List<List<F64>>(), points = List<List<F64>>()
+  plain = plan.estimate(point, x => trial.call(x, edit plain_points), Options { steps })
+  found = plan.estimate(point, x => trial.call(x, edit points), Options { steps, cutoff })
+
+  expect points == plain_points and found.outputs == plain.outputs and found.check == plain.check
+  expect_cleaned(found.unchecked_matrix, plain.unchecked_matrix, trial.kind, cutoff)
+}
