@@ -106,10 +106,15 @@ pub fn Plan.careful_estimate<E>(
   outputs = evaluate(f, x, @pattern.output_count)
   findings = @settle_entries(f, x, outputs, ladders, options.noise)
   slopes = matrix.from_slopes(@pattern, findings.map(finding => finding.slope))
-  errors = matrix.from_slopes(@pattern, findings.map(finding => F64(finding.error)))
   steps = @suitable_steps(usual_steps, ladders, findings)
   check = @run_check(f, x, outputs, steps, slopes, options)
-  CarefulEstimate { outputs, check, steps, unchecked_matrix: slopes, unchecked_errors: errors }
+  cleaned = matrix.without_slight(slopes, @kind, options.cutoff)
+  errors = matrix.from_slopes(
+    @pattern,
+    List.filled_by(findings.size, at => F64(findings[at].error_of(cleaned.values[at]))),
+  )
+
+  CarefulEstimate { outputs, check, steps, unchecked_matrix: cleaned, unchecked_errors: errors }
 }
 
 // Returns a finding for each entry. In a Hessian, a mirror image shares its source's.

@@ -86,6 +86,23 @@ test "a Hessian's slight pair is cleared" {
   expect are_same(found.matrix().values, [2.0, 0.0, 0.0, 2.0])
 }
 
+test "a careful estimate's fuzz is cleared, and the rest is as with no cutoff" {
+  plan = one_output(2)
+  plain = plan.careful_estimate([1.0, 0.0], parabola)
+  var calls = 0
+  found = plan.careful_estimate(
+    [1.0, 0.0],
+    x => {
+      calls += 1
+      parabola(x)
+    },
+    Options { cutoff: 1e-6 },
+  )
+
+  expect are_same(found.matrix().values, [plain.matrix().get(0, 0), 0.0])
+  expect found.steps == plain.steps and found.check == plain.check and calls == 105
+}
+
 test "an incomplete matrix is still withheld, and the unchecked one is cleaned" {
   found = Plan.for_jacobian(Pattern.of_rows(3, [[0, 2]]))
     .estimate([1.0, 1.0, 1.0], x => [x[0] + x[1] + 0.001 * x[2]], Options { cutoff: 0.01 })
@@ -139,6 +156,28 @@ test "a tie is judged by the rounded product" {
   options = Options { steps: [exact_step, exact_step], cutoff }
   found = one_output(2).estimate([0.0, 0.0], x => [largest * x[0] + slope * x[1]], options)
   expect are_same(found.matrix().values, [largest, expected])
+}
+
+test "a real slope that's cleared is still within its error" {
+  found = one_output(2, each(Scheme.all))
+    .careful_estimate([1.0, 1.0], x => [x[0] - 0.001 * x[1]], Options { cutoff: 0.01 })
+  expect are_same([found.matrix().get(0, 1)], [0.0])
+  expect 0.001 <= found.errors().get(0, 1) < 0.001001 and found.errors().get(0, 0) < 1e-9
+}
+
+test "so are 99 in 100 of a curved function's slopes, whatever the cutoff" {
+  (pattern, at_point) = (samples.scattered(300, 1), samples.random_point(300, 2))
+  options = Options { cutoff: each(0.1, 1.0) }
+  found = Plan.for_jacobian(pattern, each(Scheme.all))
+    .careful_estimate(at_point, x => samples.waves(pattern, x), options)
+  outside = pattern.entries.count(entry => {
+    (slope, error) =
+      (found.matrix().get(entry.output, entry.input), found.errors().get(entry.output, entry.input))
+    not slope.is_near(samples.waves_slope(entry, at_point), error)
+  })
+
+  expect found.matrix().values.count(slope => slope == 0.0) > 30
+  expect outside <= pattern.entries.size / 100
 }
 
 // The ticket's definition, worked out the slow way.
@@ -208,4 +247,24 @@ test "an estimate is as it would be with no cutoff, but for its slight slopes" (
 
   expect points == plain_points and found.outputs == plain.outputs and found.check == plain.check
   expect_cleaned(found.unchecked_matrix, plain.unchecked_matrix, trial.kind, cutoff)
+}
+
+test "so is a careful one, and only a cleared slope's error grows" (trial: Trial) {
+  (plan, cutoff) = (trial.plan(), trial.cutoff())
+  var plain_points = List<List<F64>>(), points = List<List<F64>>()
+  plain = plan.careful_estimate(point, x => trial.call(x, edit plain_points))
+  found = plan.careful_estimate(point, x => trial.call(x, edit points), Options { cutoff })
+
+  expect points == plain_points and found.outputs == plain.outputs and found.check == plain.check
+  expect found.steps == plain.steps
+  expect_cleaned(found.unchecked_matrix, plain.unchecked_matrix, trial.kind, cutoff)
+  if found.check is :incomplete(_) {
+    expect found.errors() fails :incomplete_pattern(_)
+    return
+  }
+
+  for at, slope in plain.matrix().values {
+    growth = if found.matrix().values[at] == 0.0 { slope.abs() } else { 0.0 }
+    expect are_same([found.errors().values[at]], [plain.errors().values[at] + growth])
+  }
 }

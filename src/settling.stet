@@ -82,6 +82,11 @@ pub fn Finding.with_least_move(self, least_move: F64, declared_noise: Magnitude)
   Finding { ..self, error: saturated(noise_margin * (declared_noise + least_move) / @most_step) }
 }
 
+// Returns the error of a slope that's given in place of this one, as 0 is for a slight one.
+pub fn Finding.error_of(self, given: F64) -> Magnitude {
+  saturated(@error + (@slope - given).abs())
+}
+
 // Returns the error of each trial but the first and the last. A gap is between one trial's slope
 // and the next, and a blur is how far noise may have moved a slope.
 fn judge(trials: [Trial], gaps: [F64], blurs: [F64], scheme: Scheme) -> List<Magnitude> {

@@ -202,3 +202,9 @@ test "an error that overflows is still finite" {
   found = finding_for(a => a, 1.0, each(Scheme.all), noise: F64.max_value())
   expect found.error == F64.max_value()
 }
+
+test "a cleared slope's error stays finite" {
+  most = F64.max_value()
+  finding = Finding { slope: -most, error: most, least_step: 1.0, most_step: 1.0, is_still: false }
+  expect finding.error_of(0.0) == most
+}
