@@ -70,18 +70,31 @@ pub fn Plan.careful_estimate<E>(
     result.unchecked_matrix.pattern.entries == @pattern.entries and result.steps.size == x.size
   }
 
-  // The verdict is the spot check's, on the slopes and the steps that are returned.
+  // The verdict is the spot check's, on the steps that are returned, and on the slopes as they were
+  // before the cutoff cleared any.
   claim if succeeds {
     any Plan.run_check(_, _, _, _, steps, slopes) returned verdict {
       result.check == verdict
         and identical(steps, result.steps)
-        and identical(slopes, result.unchecked_matrix)
+        and is_cleaned(result.unchecked_matrix, slopes, @kind, options.cutoff)
+        and (options.cutoff > 0.0 or identical(slopes, result.unchecked_matrix))
+    }
+  }
+
+  // The error of a slope that's cleared is at least as large as that slope was.
+  claim if succeeds {
+    any Plan.run_check(slopes: found) returned _ {
+      is_cleaned(result.unchecked_matrix, found, @kind, options.cutoff)
+        and every at, slope in found.values {
+          result.unchecked_matrix.values[at] == slope
+            or result.unchecked_errors.values[at] >= slope.abs()
+        }
     }
   }
 
   claim if succeeds { (result.check is :skipped) == (@check_directions == 0) }
   claim if succeeds and result.check is :passed {
-    every entry in @pattern.entries { spot_check.has_slope(result.unchecked_matrix, entry.output) }
+    every entry in @pattern.entries { has_slope(result.unchecked_matrix, entry.output) }
   }
 
   // A Hessian and its errors are exactly symmetric.

@@ -3,7 +3,7 @@ part careful
 
 import ./grouping { Grouping, Kind, keeps_apart, lists_each_once, positions_by_key }
 import ./ladder { Ladder }
-import ./matrix { Cutoff, Matrix }
+import ./matrix { Cutoff, Matrix, has_slope, is_cleaned }
 import ./pattern { Entry, Pattern }
 import ./problem { Problem }
 import ./sampling { Magnitude, Scheme, choose_steps, evaluate, nudged }
@@ -190,11 +190,18 @@ pub fn Plan.estimate<E>(
     }
   }
 
-  // It returns those slopes and outputs, untouched.
+  // It returns those slopes and outputs, untouched but for what the cutoff clears.
   claim if succeeds {
     any Plan.recover(_, _, _, outputs, _) returned found {
-      identical(result.unchecked_matrix, found) and identical(result.outputs, outputs)
+      is_cleaned(result.unchecked_matrix, found, @kind, options.cutoff)
+        and (options.cutoff > 0.0 or identical(result.unchecked_matrix, found))
+        and identical(result.outputs, outputs)
     }
+  }
+
+  // The spot check sees the slopes before any is cleared.
+  claim before Plan.run_check(slopes: checked) {
+    any Plan.recover(_) returned found { identical(found, checked) }
   }
 
   claim if succeeds { result.unchecked_matrix.pattern.entries == @pattern.entries }
@@ -205,7 +212,7 @@ pub fn Plan.estimate<E>(
 
   // It never passes an output that has entries, if their slopes are all 0.
   claim if succeeds and result.check is :passed {
-    every entry in @pattern.entries { spot_check.has_slope(result.unchecked_matrix, entry.output) }
+    every entry in @pattern.entries { has_slope(result.unchecked_matrix, entry.output) }
   }
 
   // A Hessian is exactly symmetric.

@@ -84,6 +84,8 @@ pub fn Finding.with_least_move(self, least_move: F64, declared_noise: Magnitude)
 
 // Returns the error of a slope that's given in place of this one, as 0 is for a slight one.
 pub fn Finding.error_of(self, given: F64) -> Magnitude {
+  claim if given == 0.0 and @slope.is_finite() { result >= @slope.abs() }
+
   saturated(@error + (@slope - given).abs())
 }
 

@@ -4,7 +4,7 @@
 // A missed entry's effect is either lost, or credited to another input of its group. Each input is
 // nudged by a different random share of its step here, so the prediction is wrong in both cases.
 import random
-import ./matrix { Matrix }
+import ./matrix { Matrix, has_slope }
 import ./pattern { Entry }
 import ./problem { Problem, describe_incomplete, list_outputs }
 import ./sampling { Magnitude, Scheme, evaluate, exact_step, random_shares }
@@ -247,10 +247,6 @@ pub fn Evidence.could_tell(
       largest > 0.0 and largest * least_reach > detection_margin * blur
     }
   })
-}
-
-pub spec fn has_slope(slopes: Matrix, output: Int) -> Bool {
-  any at, entry in slopes.pattern.entries { entry.output == output and slopes.values[at] != 0.0 }
 }
 
 pub fn Evidence.judge(self, allowances: [F64], could_tell: [Bool]) -> SpotCheck {
