@@ -1,5 +1,5 @@
 // Runs the package on a hundred times as many inputs as the spec speaks of, and prints the times.
-import nudge { Pattern, Plan }
+import nudge { Matrix, Options, Pattern, Plan }
 
 const size = 1_000_000
 
@@ -60,6 +60,31 @@ fn check_careful(plan: Plan, point: [F64]) {
   if outside > size / 100 { panic("{outside} slopes are outside their errors") }
 }
 
+// Each output's largest slope is on the diagonal, and is the size of the two beside it together.
+fn check_cutoff(plan: Plan, point: [F64]) {
+  options = Options { cutoff: 0.4 }
+  start = Clock.monotonic()
+  check_cleaned(plan.estimate(point, gradient, options).matrix(), point)
+  Console.print("{plan.kind} with a cutoff: {Clock.monotonic() - start}")
+  check_cleaned(plan.careful_estimate(point, gradient, options).matrix(), point)
+}
+
+fn check_cleaned(slopes: Matrix, point: [F64]) {
+  pulls = List.filled_by(size - 1, i => (point[i] - point[i + 1]).exp())
+  var cleared = 0
+  for i in 1..size - 2 {
+    share = pulls[i] / (pulls[i] + min(pulls[i - 1], pulls[i + 1]))
+    slope = slopes.get(i, i + 1)
+    if slope == 0.0 { cleared += 1 }
+    if slope != slopes.get(i + 1, i) { panic("the slopes between {i} and the next differ") }
+    if (slope == 0.0) != (share < 0.4) and not share.is_near(0.4, 1e-6) {
+      panic("the slope between {i} and the next was wrongly cleared or kept")
+    }
+  }
+
+  if cleared == 0 { panic("no slope was cleared") }
+}
+
 fn main() {
   point = List.filled_by(size, i => F64(i).sin())
   start = Clock.monotonic()
@@ -77,4 +102,5 @@ fn main() {
   check_plan(Plan.for_jacobian(pattern), point)
   check_plan(Plan.for_hessian(pattern), point)
   check_careful(Plan.for_hessian(pattern), point)
+  check_cutoff(Plan.for_hessian(pattern), point)
 }
