@@ -53,6 +53,13 @@ test "so does its example of a careful estimate" {
   expect nearby.matrix().get(2, 1).to_fixed(4) == "0.1212"
 }
 
+test "and its example of a cutoff" {
+  cutoff: Cutoff = 1e-6
+  estimate = Plan.for_jacobian(Pattern.of_rows(2, [[0, 1]]))
+    .estimate([1.0, 0.0], x => [x[0] + x[1] * x[1]], Options { cutoff })
+  expect "{estimate.matrix().values}" == "[1, 0]"
+}
+
 test "a kink nearby fools a careful estimate, unless its steps stop short of the kink" {
   (steps, slope): (List<F64>?, F64) = each((none, 1.0), ([5e-4], 0.0))
   careful = Plan.for_jacobian(Pattern.banded(1, 0, 0))
