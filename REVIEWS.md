@@ -45,3 +45,53 @@ README.md or NOTES.md gives each of these, and each was seen.
 - **A slope that's rounded away passes as 0.** `a + ((1e12 + b) - 1e12)` at `[1, 1]` gives 1 and 0, and passes. So does `1e12 + a` with no entries.
 - **An inconclusive check still hands over slopes that are all error.** `a + sqrt(b)` at `[1, 0]`, with b left out of the pattern, gives 8193 along a, for a true 1.
 - **A careful estimate can be wrong with a small error.** `max(a, 0)` at -0.003 gets 0.97 ± 0.16, where an ordinary one rightly gets 0. `sin(a)` at 1e12 gets -4e-13 ± 9e-11, for a true 0.79. Both are only `:inconclusive`.
+
+## 2027-01-09, at 148632e
+This second review looked where the first didn't, and found four more bugs, through a project that imports the package and isn't committed. The code hasn't changed, so bugs 1 to 3 are still open.
+
+### What was tried
+- Probing at switches, ties and kinks, with 1,000 seeds each, followed by the spot check and `complete`. That found bugs 4 and 5.
+- False alarms in ordinary estimates, on 200,000 outputs of each of 19 functions, in five ranges and both schemes, and on chains of springs at rest. That found bugs 6 and 7.
+- Careful estimates of nine functions of up to 20 inputs, with default steps and given ones from 0.01 to 1e-11, and outputs that were exact, F32, rounded or noisy. Each run that succeeded had at least 99 slopes in 100 within their errors, leaving out outputs that were a constant 0, and none raised a false alarm.
+- Planning for bands, meshes, trees, hubs, and random and dense patterns, of up to 8 million entries. None took over 3 s. No Hessian plan had more groups than the Jacobian's, there or in 20,000 small patterns.
+- Probing a band of a million inputs, 100,000 scattered rows, and a dense row and column of 20,000. The calls were as README.md says, and the slowest took 10 s.
+
+### Bugs
+Options are the defaults, unless it says otherwise.
+
+**4. Probing misses a plain slope of 1 along an input that a switch selects, if the switch is at or near its threshold and its two sides are equal.**
+- Input: `nudge.jacobian` of the one output `if x[1] > 0 { x[4] } else { x[0] }`, at `[1, 0, 1, 1, 1]`. That's an upwind choice, in a uniform state at rest.
+- Right answer: a slope of 1 along `x[0]`, and 0 along `x[4]`. Nudging `x[0]` alone, either way, moves the output by the whole step, so rule 6 says that it's found. Nudging `x[4]` alone does nothing.
+- What it did: the pattern has only `x[4]`. The slopes are **0 along `x[0]` and 1 along `x[4]`, and the check is `:passed`**. That held for all 1,000 seeds.
+- Also: with `x[1]` at -1e-5, the function is linear around the point, and a full pattern gets the right slopes and passes. Probing still misses `x[0]` for every seed. The check is then `:incomplete`, but `complete` never finds `x[0]` either. In a chain of 999 such outputs, 499 lose their only slope. Unlike bug 3, this needs no large input.
+
+**5. Probing misses a one-sided slope nearly always, and not at README.md's rates, unless the kink's two sides are evenly matched.**
+- Input: `nudge.jacobian` of `max(x[0] - x[1] - x[2], 0) + x[4]`, at five zeros. That's a shortfall against two supplies.
+- Right answer: a pattern with `x[0]`, whose forward slope is 1. Rule 6 only allows a miss "by chance, at README.md's rates", which are one in 5 for a lone kink, and one in 80 if probing searches again.
+- What it did: the pattern has only `x[4]`, so the slope along `x[0]` reads as 0, and the check is **`:passed`**. It's missed for 914 of 1,000 seeds, and 879 of those pass. In one function with 1,000 such kinks at 0, it's missed in 753, where `max(a - b, 0)` is missed in 14.
+- Also, of 1,000 seeds: `max(a - 2b, 0)` at 0 is missed for 796. `max(a - 4b, 0)` at 0, and `max(a - b + 99, 0)` at `[1, 100]`, are missed for all of them, and always pass.
+
+**6. With `:central`, the spot check calls a complete pattern incomplete for a smooth function of a difference, at its minimum.**
+- Input: 10,000 Morse bond energies `(1 - exp(x[i] - x[i + 1]))^2`, with rows `[i, i + 1]` and `:central`, at 10,001 zeros.
+- Right answer: slopes of about 0, and `:inconclusive`, as the forward scheme gives. README.md allows about one false alarm in a million, or 2 in 10,000 where a power is flat, and NOTES.md says that those are the limits.
+- What it did: it's **`:incomplete` for 40 outputs** (295, 434, 691 and so on), so `matrix()` fails, though every slope is within 4e-11 of the truth. `complete` finds nothing to add.
+- Also: the exact polynomial `d^2 + d^3`, with `d = x[i + 1] - x[i]`, fails for each of 100 seeds, at 3 outputs in 1,000. Steps of 1e-7 don't mend it. One output, `(a - b)^2 + (a - b)^3` at `[0, 0]`, is `:incomplete` with `seed: 241`.
+
+**7. The spot check calls a complete pattern incomplete, for up to one output in 20, if one term is rounded inside the function and another input's isn't.**
+- Input: the weighted logistic loss `b * ln(1 + exp(-a))` at `[30, 1]`, with both entries and `:central`.
+- Right answer: no `:incomplete`, since the pattern has every input. README.md gives one in a million for changes that are mostly rounding. It lists inner rounding as a way to miss a slope, or to fool a careful estimate, but not as a false alarm in an ordinary one.
+- What it did: it's **`:incomplete([0])`**, so `matrix()` fails for a pattern that can't be mended.
+- Also: these many of 10,000 outputs were named, each with its own `a` and `b`, with `b` at 1 and `a` evenly spaced. Each count that isn't 0 was above 0 for all of 100 seeds.
+
+  | Function | a | Forward | `:central` |
+  |-|-|-|-|
+  | `b * ln(1 + exp(-a))` | 0 to 40 | 18 | 43 |
+  | `b * (1 - tanh(a))` | 0 to 20 | 15 | 53 |
+  | `F64(F32(a)) + b` | 0 to 1 | 159 | 0 |
+  | `(1e8 + a) - 1e8 + b` | 0 to 1 | 467 | 0 |
+
+### Known limits that could hurt, for the owner to decide
+README.md or NOTES.md gives each of these, and each was seen.
+- **A careful estimate is no way round bug 7's logistic loss.** It's `:incomplete` at `[34, 1]` in both schemes. Forward, it names 1,038 of those 10,000 outputs, where an ordinary estimate names 18.
+- **A careful estimate can fail on steps that it chose itself.** `ln(1 - sum(x))` in F32, with 200 inputs of 0.0045 and `:central`, fails with "output 0 isn't finite at or near the point", though the sum is 0.1 from the edge. To three places, it does so with 20 inputs of 0.045.
+- **The largest float isn't cut down as a step.** Rule 12 says that a given step is cut down and not refused, but `-F64.max_value()`, given just to set the sign, is a bad step. -1e300 works.
