@@ -76,6 +76,12 @@ pub fn discover<E>(
   f: fn([F64]) -> List<F64> fails E,
   options: ProbeOptions = ProbeOptions {},
 ) -> Pattern fails E | Problem {
+  claim if succeeds and x.size <= 16 {
+    any sampling.evaluate(_) returned first {
+      every output in 0..first.size { discovery.has_each_mover(result, output, x, options) }
+    }
+  }
+
   discovery.discover_pattern(x, f, options)
 }
 
@@ -90,6 +96,10 @@ pub fn complete<E>(
 ) -> Pattern fails E | Problem {
   claim if succeeds {
     every entry in pattern.entries { result.entries.has(entry) }
+  }
+
+  claim if succeeds and x.size <= 16 {
+    every output in outputs { discovery.has_each_mover(result, output, x, options) }
   }
 
   discovery.complete_pattern(pattern, outputs, x, f, options)

@@ -37,6 +37,11 @@ pub fn discover_pattern<E>(
 ) -> Pattern fails E | Problem {
   // Every step is chosen, or refused, before f is called.
   claim before choose_steps(_) { evaluate never called }
+  claim if succeeds and x.size <= 16 {
+    any evaluate(_) returned first {
+      every output in 0..first.size { has_each_mover(result, output, x, options) }
+    }
+  }
 
   sites = choose_sites(x, options)
   first = evaluate(f, x, none)
@@ -58,6 +63,9 @@ pub fn complete_pattern<E>(
   }
 
   claim before choose_steps(_) { evaluate never called }
+  claim if succeeds and x.size <= 16 {
+    every output in outputs { has_each_mover(result, output, x, options) }
+  }
 
   if x.size != pattern.input_count { fail Problem.wrong_input_count(pattern.input_count, x.size) }
   if outputs.first_where(output => not (0 <= output < pattern.output_count)) is some(output) {
@@ -75,6 +83,41 @@ pub fn complete_pattern<E>(
     pattern.entries.filter(entry => wanted.has(entry.output)),
   )
   pattern.union(probe(f, sites, known, outputs, options.noise))
+}
+
+// The output has an entry for each input, unless nudging that alone from x, by its whole step,
+// moved it by no more than the noise explains.
+pub spec fn has_each_mover(pattern: Pattern, output: Int, x: [F64], options: ProbeOptions) -> Bool {
+  any choose_steps(point, given, relative) returned steps {
+    identical(point, x)
+      and identical(given, options.steps)
+      and relative == 1e-4
+      and every input in 0..x.size {
+        is_found_or_still(pattern.entries, Entry { output, input }, x, steps, options.noise)
+      }
+  }
+}
+
+spec fn is_found_or_still(
+  found: [Entry],
+  entry: Entry,
+  x: [F64],
+  steps: [F64],
+  noise: F64,
+) -> Bool {
+  found.has(entry) or any evaluate(_, start) returned unmoved {
+    identical(start, x) and any evaluate(_, end) returned moved {
+      is_nudged_alone(end, x, entry.input, steps)
+        and 0 <= entry.output < min(unmoved.size, moved.size)
+        and (moved[entry.output] - unmoved[entry.output]).abs() <= 2.0 * noise
+    }
+  }
+}
+
+spec fn is_nudged_alone(point: [F64], x: [F64], nudged_input: Int, steps: [F64]) -> Bool {
+  point.size == x.size and steps.size == x.size and every input, value in x {
+    identical(point[input], if input == nudged_input { value + 1.0 * steps[input] } else { value })
+  }
 }
 
 // An output that varies by itself would seem to depend on every input.
