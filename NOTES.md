@@ -9,7 +9,7 @@ None.
 3. Each pattern entry is recovered exactly once.
 4. My function is called exactly as often as the plan announced. That includes the spot check, but not probing. A careful estimate announces its own count, of at most 50 for each group, one at the point and the spot check's.
 5. A failed spot check names the outputs whose patterns appear incomplete, and I can't use that matrix by accident.
-6. A pattern holds just the entries that I gave it. Probing finds each input that has a visible slope at my point, except that it may miss a canceling pair or a one-sided slope by chance, at README.md's rates.
+6. A pattern holds just the entries that I gave it. With up to 16 inputs, probing and mending never miss an input whose nudge alone visibly moves an output, whatever the seed. With more, they may miss one by chance, at README.md's rates.
 7. I never get a matrix with a NaN or an infinity in it. I'm told which input or output was at fault.
 8. The spot check says when it couldn't tell. An output is inconclusive if the check could well have overlooked a missed slope as large as that output's largest, along any input, even if its row lists every input. One whose slopes are all 0 is inconclusive, unless it has no entries and never moved in the check.
 9. With two or more directions, a pattern that lacks a slope as large as its output's largest gets `:passed` at most one time in 20. That doesn't cover a slope that moves nothing in the check.
@@ -32,6 +32,7 @@ None.
 - A careful estimate refuses just the points and steps that an ordinary one does. If a given step is so tiny that there aren't three different floats to try, the slope's error is at least as large as itself.
 - An entry whose slope overflows at all but two of a careful estimate's steps fails as `:slope_not_finite`. An error that would overflow is the largest float, and one for a slope that isn't 0 is never under 1e-12 of it.
 - The steps that a careful estimate returns stay below the largest that it tried, and the largest at which an entry was finite, since the spot check goes beyond them. So a given step comes back smaller, unless it's only a float or two wide.
+- An input's nudge alone is its whole probing step, taken from the point. It visibly moves an output if that changes by more than twice the declared noise.
 - Probing refuses a function whose outputs at one point differ by more than twice the declared noise, since they'd seem to depend on everything.
 - The verdict is `:incomplete` if any output appears so, and then names only those. Otherwise it's `:inconclusive` if any output is, and else `:passed`. Outputs are named in increasing order.
 - The spot check's tolerance is measured at the smallest step of any input, so one tiny step makes it stricter for every output, and can make them all inconclusive.

@@ -2,14 +2,21 @@
 //
 // It starts with the inputs in a few large blocks, and keeps splitting the blocks that an output
 // responds to. Blocks that share no output are nudged at once, just as a plan's inputs are.
+//
+// One input of a block can hide another's effect, so a few inputs are nudged singly instead.
+part singly
+
 import random
 import ./grouping { Grouping, positions_by_key }
 import ./pattern { Entry, Pattern }
 import ./problem { Problem }
-import ./sampling { Magnitude, choose_steps, evaluate, nudged, random_shares }
+import ./sampling { Magnitude, Scheme, choose_steps, evaluate, nudged, random_shares }
 
 // Far larger than an estimate's step, so that weak dependencies aren't lost in rounding.
 const relative_step = 1e-4
+
+// Up to this many inputs are nudged one at a time, in place of blocks.
+const few_inputs = 16
 
 // Splitting in 4 takes as few calls as halving does on a band, and fewer on a dense output.
 const parts_per_block = 4
@@ -27,7 +34,12 @@ pub data ProbeOptions {
 }
 
 // A point to search at, and how far to nudge each input from there.
-data Site { point: List<F64>, steps: List<F64> }
+data Site { point: List<F64>, steps: List<F64> } where steps.size == point.size
+
+// Returns the site that nudging some inputs leads to.
+fn Site.after(self, inputs: [Int]) -> Site {
+  Site { point: nudged(@point, inputs, @steps, 1.0), steps: @steps }
+}
 
 // Returns the entries that show at x or close to it.
 pub fn discover_pattern<E>(
@@ -43,11 +55,12 @@ pub fn discover_pattern<E>(
     }
   }
 
-  sites = choose_sites(x, options)
+  whole = Site { point: x, steps: choose_steps(x, options.steps, relative_step) }
+  sites = choose_sites(whole, options.seed)
   first = evaluate(f, x, none)
   check_repeatable(f, x, first, options.noise)
   outputs = List.filled_by(first.size, output => output)
-  probe(f, sites, Pattern.new(first.size, x.size, []), outputs, options.noise)
+  probe(f, whole, sites, Pattern.new(first.size, x.size, []), outputs, options)
 }
 
 // Probes just the given outputs, and returns the pattern with what they were missing.
@@ -72,7 +85,8 @@ pub fn complete_pattern<E>(
     fail Problem.no_such_output(output)
   }
 
-  sites = choose_sites(x, options)
+  whole = Site { point: x, steps: choose_steps(x, options.steps, relative_step) }
+  sites = choose_sites(whole, options.seed)
   check_repeatable(f, x, evaluate(f, x, pattern.output_count), options.noise)
 
   // The other outputs' entries are left out, since keeping their inputs apart would cost calls.
@@ -82,7 +96,7 @@ pub fn complete_pattern<E>(
     x.size,
     pattern.entries.filter(entry => wanted.has(entry.output)),
   )
-  pattern.union(probe(f, sites, known, outputs, options.noise))
+  pattern.union(probe(f, whole, sites, known, outputs, options))
 }
 
 // The output has an entry for each input, unless nudging that alone from x, by its whole step,
@@ -95,6 +109,14 @@ pub spec fn has_each_mover(pattern: Pattern, output: Int, x: [F64], options: Pro
       and every input in 0..x.size {
         is_found_or_still(pattern.entries, Entry { output, input }, x, steps, options.noise)
       }
+  }
+}
+
+spec fn covers_site(pattern: Pattern, outputs: [Int], site: Site, noise: F64) -> Bool {
+  every output in outputs {
+    every input in 0..site.point.size {
+      is_found_or_still(pattern.entries, Entry { output, input }, site.point, site.steps, noise)
+    }
   }
 }
 
@@ -134,9 +156,9 @@ fn differ(a: F64, b: F64, noise: Magnitude) -> Bool { not ((a - b).abs() <= 2.0 
 // Then x itself shows a branch that the other point didn't take.
 //
 // A share of a step can be bad though the step isn't, so they're all chosen before f is called.
-fn choose_sites(x: [F64], options: ProbeOptions) -> List<Site> fails Problem {
-  steps = choose_steps(x, options.steps, relative_step)
-  var rng = random.new(options.seed)
+fn choose_sites(whole: Site, seed: Int) -> List<Site> fails Problem {
+  Site { point: x, steps } = whole
+  var rng = random.new(seed)
   offsets = random_shares(steps, edit rng)
   nearby = List.filled_by(x.size, input => x[input] + offsets[input])
   var sites: List<Site> = [site_at(nearby, steps, edit rng), site_at(x, steps, edit rng)]
@@ -149,10 +171,30 @@ fn site_at(point: [F64], whole_steps: [F64], edit rng: random.Rng) -> Site fails
   Site { point, steps: choose_steps(point, random_shares(whole_steps, edit rng), relative_step) }
 }
 
+// Adds what the outputs respond to. `whole` has the point itself, and each input's whole step.
+fn probe<E>(
+  f: fn([F64]) -> List<F64> fails E,
+  whole: Site,
+  sites: [Site],
+  known: Pattern,
+  outputs: [Int],
+  options: ProbeOptions,
+) -> Pattern fails E | Problem {
+  claim if succeeds and whole.point.size <= 16 {
+    covers_site(result, outputs, whole, options.noise)
+  }
+
+  if whole.point.size <= few_inputs {
+    return probe_singly(f, whole, sites[0], known, outputs, options.noise)
+  }
+
+  probe_blocks(f, sites, known, outputs, options.noise)
+}
+
 // Adds what the outputs respond to at each site in turn. It stops at the second if that adds
 // nothing. Otherwise searches of this function miss entries, and one that adds none may just be
 // unlucky.
-fn probe<E>(
+fn probe_blocks<E>(
   f: fn([F64]) -> List<F64> fails E,
   sites: [Site],
   take known: Pattern,

@@ -7,8 +7,14 @@ test "probing finds just the true pattern" (pairs: List<(Index, Index)>, seed: u
     == truth
 }
 
+test "so it does among too many inputs to nudge singly" (pairs: List<(Index, Index)>, seed: u8) {
+  truth = Pattern.new(8, 24, pairs.map(((output, input)) => Entry { output, input: 3 * input }))
+  expect discover_pattern(random_point(24, seed), x => waves(truth, x), ProbeOptions { seed })
+    == truth
+}
+
 test "the inputs needn't fill their last block" {
-  size = each(0..19)
+  size = each(0..70)
   truth = Pattern.of_rows(size, [
     List.filled_by(size, i => i),
     [],
@@ -115,16 +121,16 @@ test "a branch that ends just past the point is found" {
 }
 
 test "there are six searches if the second adds an entry, and otherwise two" {
-  // Only a search from -1e-6 itself sees the slope. Two calls come first, and each search makes
-  // two.
-  (value, searches) = each((-1e-6, 6), (-1.0, 2))
+  // Only a search from -1e-6 itself sees the slope. Two calls come first, and a search makes 11 if
+  // it sees the slope, and otherwise 3.
+  (value, search_calls) = each((-1e-6, 3 + 5 * 11), (-1.0, 2 * 11))
   var calls = 0
-  _ = discover_pattern([value], x => {
+  _ = discover_pattern(List.filled(17, value), x => {
     calls += 1
     [min(x[0], 0.0)]
   })
 
-  expect calls == 2 + 2 * searches
+  expect calls == 2 + search_calls
 }
 
 test "a branch that's taken elsewhere needs a point of its own" {
@@ -243,17 +249,42 @@ test "probing refuses a bad point or step before any call" {
 }
 
 test "an output that isn't finite ends the probing, whichever call returns it" {
+  point = List.filled(each(2, 17), 1.0)
   var total = 0
-  _ = discover_pattern([1.0, 2.0], x => {
+  _ = discover_pattern(point, x => {
     total += 1
     [x[0], 0.0]
   })
 
   for bad_call in 1..=total {
     var calls = 0
-    expect discover_pattern([1.0, 2.0], x => {
+    expect discover_pattern(point, x => {
       calls += 1
       [x[0], if calls == bad_call { F64.nan() } else { 0.0 }]
     }) fails :output_not_finite(1)
+  }
+}
+
+// Returns the points that probing tries, for a function whose slopes hide one another.
+fn points_tried(point: [F64], options: ProbeOptions) -> List<List<F64>> {
+  var tried = List<List<F64>>()
+  _ = discover_pattern(point, x => {
+    tried.push(x)
+    List.filled_by(
+      x.size - 1,
+      i => max((x[i] - point[i]).abs() - 4.0 * (x[i + 1] - point[i + 1]).abs(), 0.0),
+    )
+  }, options)
+
+  tried
+}
+
+test "hidden slopes are sought within two steps, on their side, and alike for one seed" (seed: u8) {
+  point = random_point(each(16, 17, 40), seed)
+  steps = List.filled_by(point.size, input => if input % 3 == 0 { -0.125 } else { 0.001 })
+  tried = points_tried(point, ProbeOptions { steps, seed })
+  expect tried == points_tried(point, ProbeOptions { steps, seed })
+  for x in tried {
+    for input, value in point { expect 0.0 <= (x[input] - value) / steps[input] <= 2.0 }
   }
 }
