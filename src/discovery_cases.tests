@@ -62,3 +62,43 @@ test "with steps that suit the peak, its estimate passes too" {
 
   expect estimate.check == :passed and has_unit_slope(estimate, 0) and has_unit_slope(estimate, 4)
 }
+
+// Expects probing to find input `stride * i` for nearly each of 3,000 outputs i.
+fn expect_most_found(point: [F64], stride: Int, output_at: fn([F64], Int) -> F64) {
+  var calls = 0
+  found = discover_pattern(point, x => {
+    calls += 1
+    List.filled_by(3000, i => output_at(x, stride * i))
+  })
+
+  expect calls <= 2000
+  expect found.entries.count(entry => entry.input == stride * entry.output) >= 2970
+}
+
+test "99 in 100 of 3,000 switches' inputs are found, in 2,000 calls" {
+  point = List.filled_by(6001, i => F64(1 - i % 2))
+  expect_most_found(point, 2, (x, at) => switched(x[at], x[at + 1], x[at + 2]))
+}
+
+test "so are those of 3,000 shortfalls" {
+  expect_most_found(List.filled(9000, 0.0), 3, (x, at) => shortfall(x[at], x[at + 1], x[at + 2]))
+}
+
+test "so are the heights of 3,000 narrow peaks" {
+  point = List.filled_by(6000, i => 1.7e9 * F64(i % 2))
+  expect_most_found(point, 2, (x, at) => peak(x[at], x[at + 1]))
+}
+
+test "a smooth band of ten thousand outputs gets just its entries, in 400 calls" {
+  var calls = 0
+  found = discover_pattern(List.filled_by(10_000, i => 1.0 + F64(i) / 10_000.0), x => {
+    calls += 1
+    List.filled_by(
+      x.size,
+      i => (x.get(i - 1) else 0.0) - 2.0 * x[i] + (x.get(i + 1) else 0.0) + x[i].exp(),
+    )
+  })
+
+  expect found == Pattern.banded(10_000, 1, 1) and found.entries.size == 29_998
+  expect calls <= 400
+}
