@@ -288,3 +288,17 @@ test "hidden slopes are sought within two steps, on their side, and alike for on
     for input, value in point { expect 0.0 <= (x[input] - value) / steps[input] <= 2.0 }
   }
 }
+
+test "mending an output with a long row finds a hidden slope, and what hides it" {
+  seed = each(0..100)
+  row = List.filled_by(50, i => 50 + i)
+  found = complete_pattern(
+    Pattern.of_rows(100, [row]),
+    [0],
+    List.filled(100, 0.0),
+    x => [max(x[0] - 4.0 * x[1], 0.0) + x[50..].sum()],
+    ProbeOptions { seed },
+  )
+
+  expect found.has(0, 0) and found.has(0, 1)
+}
