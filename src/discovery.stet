@@ -3,8 +3,9 @@
 // It starts with the inputs in a few large blocks, and keeps splitting the blocks that an output
 // responds to. Blocks that share no output are nudged at once, just as a plan's inputs are.
 //
-// One input of a block can hide another's effect, so a few inputs are nudged singly instead.
-part singly
+// One input of a block can hide another's effect. So a few inputs are nudged singly instead, and
+// with more, scouting looks for what the blocks hid.
+part scouting, singly
 
 import random
 import ./grouping { Grouping, positions_by_key }
@@ -188,7 +189,7 @@ fn probe<E>(
     return probe_singly(f, whole, sites[0], known, outputs, options.noise)
   }
 
-  probe_blocks(f, sites, known, outputs, options.noise)
+  scout(f, whole, probe_blocks(f, sites, known, outputs, options.noise), outputs, options)
 }
 
 // Adds what the outputs respond to at each site in turn. It stops at the second if that adds

@@ -23,6 +23,9 @@ test "the inputs needn't fill their last block" {
   expect discover_pattern(List.filled(size, 0.0), x => linear(truth, x)) == truth
 }
 
+// Scouting makes one call at the point, and then two in each of its 128 quiet rounds.
+const scouting_calls = 257
+
 test "a sparse pattern takes few calls, and a dense output under three for each input" {
   (truth, most_calls) = each(
     (Pattern.banded(2500, 1, 1), 100),
@@ -37,7 +40,7 @@ test "a sparse pattern takes few calls, and a dense output under three for each 
   })
 
   expect found == truth
-  expect calls <= most_calls
+  expect calls <= most_calls + scouting_calls
 }
 
 test "a slope that happens to be 0 is found, and no other input is blamed" {
@@ -130,7 +133,7 @@ test "there are six searches if the second adds an entry, and otherwise two" {
     [min(x[0], 0.0)]
   })
 
-  expect calls == 2 + search_calls
+  expect calls == 2 + search_calls + scouting_calls
 }
 
 test "a branch that's taken elsewhere needs a point of its own" {
@@ -217,7 +220,7 @@ test "completing doesn't pay for an output that it wasn't asked about" {
   })
 
   expect found == truth
-  expect calls <= 64
+  expect calls <= 64 + scouting_calls
 }
 
 test "completing refuses an output or a point that the pattern doesn't have" {
@@ -289,6 +292,11 @@ test "hidden slopes are sought within two steps, on their side, and alike for on
   }
 }
 
+test "an input that isn't nudged keeps its value, even if that's -0" {
+  tried = points_tried(List.filled(40, -0.0), ProbeOptions {})
+  expect tried.all(x => x.all(value => value.bits() != 0.0.bits()))
+}
+
 test "mending an output with a long row finds a hidden slope, and what hides it" {
   seed = each(0..100)
   row = List.filled_by(50, i => 50 + i)
@@ -301,4 +309,10 @@ test "mending an output with a long row finds a hidden slope, and what hides it"
   )
 
   expect found.has(0, 0) and found.has(0, 1)
+}
+
+test "mending no outputs adds nothing" {
+  guess = Pattern.banded(each(3, 20), 0, 0)
+  expect complete_pattern(guess, [], List.filled(guess.input_count, 1.0), x => x.reversed())
+    == guess
 }
