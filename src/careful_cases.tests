@@ -3,7 +3,7 @@ import random
 import ./grouping { Kind }
 import ./pattern { Entry, Pattern }
 import ./plan { CarefulEstimate, Options, Plan }
-import ./sampling { Scheme }
+import ./sampling { Magnitude, Scheme }
 
 // Each slope is within its error of the truth, and each error is at most that share of the truth.
 fn expect_good_to(found: CarefulEstimate, truths: [F64], share: F64) {
@@ -183,4 +183,46 @@ test "ten thousand outputs in a band pass and are good to 1e-5, in the announced
       expect found.errors().get(i, i - 1) == found.errors().get(i - 1, i)
     }
   }
+}
+
+fn bell(a: F64) -> F64 { (-a * a).exp() }
+
+fn two_lines(a: F64) -> F64 { 1.0 + bell(a - 500.0) + bell(a - 553.0) }
+
+test "a pulse and two spectral lines, which level off and move again, are good to 1e-4" {
+  plan = one_by_one(each(Scheme.all))
+  pulse = plan.careful_estimate([100.0], x => [
+    (100.0 * (x[0] - 100.0)).tanh() - (100.0 * (x[0] - 110.0)).tanh(),
+  ])
+
+  expect_good_to(pulse, [100.0], 1e-4)
+  expect_good_to(plan.careful_estimate([500.5], x => [two_lines(x[0])]), [-bell(0.5)], 1e-4)
+}
+
+data Swept { slope: F64, error: F64, truth: F64 }
+
+// Estimates f at 1,000 points from one end to the other, and expects 990 to be within their errors.
+fn sweep(
+  from: F64,
+  to: F64,
+  f: fn(F64) -> F64,
+  true_slope: fn(F64) -> F64,
+  noise: Magnitude = 0.0,
+) -> List<Swept> {
+  point = List.filled_by(1000, i => from + (to - from) * F64(i) / 999.0)
+  found = Plan.for_jacobian(Pattern.banded(1000, 0, 0), each(Scheme.all), check_directions: 0)
+    .careful_estimate(point, x => x.map(a => f(a)), Options { noise })
+  swept = List.filled_by(1000, at => Swept {
+    slope: found.matrix().values[at],
+    error: found.errors().values[at],
+    truth: true_slope(point[at]),
+  })
+
+  expect swept.count(one => (one.slope - one.truth).abs() <= one.error) >= 990
+  swept
+}
+
+test "so is most of a sweep of the two lines" {
+  swept = sweep(499.0, 501.0, two_lines, a => -2.0 * (a - 500.0) * bell(a - 500.0))
+  expect swept.count(one => one.error <= 1e-4) > 500
 }
