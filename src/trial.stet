@@ -23,13 +23,16 @@ const most_rounded_digits = 13
 // All four are finite, and lists of trials are in increasing order of step.
 pub data Trial { step: F64, ahead: F64, behind: F64, slope: F64 }
 
+// Returns how many of the smallest trials are too small to show curvature.
+pub fn noise_trial_count(scheme: Scheme) -> Size { calls_for_noise / scheme.calls_per_group }
+
 fn Trial.size(self) -> F64 { max(@ahead.abs(), @behind.abs()) }
 
 // Returns how far each trial's outputs may be from the truth. That's what was declared, or else
 // what the trials show.
 pub fn noise_levels(trials: [Trial], scheme: Scheme, declared: Magnitude) -> List<F64> {
   roundings = last_places(trials)
-  seen = max(smallest_jump(trials), scatter(trials, roundings, scheme))
+  seen = max(smallest_jump(trials, scheme), scatter(trials, roundings, scheme))
   roundings.map(rounding => max(declared + rounding, seen))
 }
 
@@ -94,9 +97,11 @@ fn count_digits(value: F64) -> Int {
 }
 
 // A rounded output stands still while the step is small, and then jumps. Returns that jump, or 0.
-fn smallest_jump(trials: [Trial]) -> F64 {
+// One that only stands still at larger steps has leveled off, and its next move isn't rounding.
+fn smallest_jump(trials: [Trial], scheme: Scheme) -> F64 {
   var has_stood_still = false
   for at in 1..trials.size {
+    if at > noise_trial_count(scheme) and not has_stood_still { break }
     (smaller, larger) = (trials[at - 1], trials[at])
     jump = max((larger.ahead - smaller.ahead).abs(), (larger.behind - smaller.behind).abs())
     if jump == 0.0 { has_stood_still = true } else if has_stood_still { return jump }
@@ -108,7 +113,7 @@ fn smallest_jump(trials: [Trial]) -> F64 {
 // Returns how far the output strays from a smooth curve.
 fn scatter(trials: [Trial], roundings: [F64], scheme: Scheme) -> F64 {
   wobbles = List.filled_by(max(trials.size - 2, 0), at => wobble(trials[at..at + 3]))
-  var level = largest(wobbles.first_items(calls_for_noise / scheme.calls_per_group))
+  var level = largest(wobbles.first_items(noise_trial_count(scheme)))
 
   // A term that's rounded inside the function, as exp(a) is in exp(a) - 1 + a near 0, stands still
   // at the smallest steps while the rest moves. Unlike a ripple, it starts without warning: what
