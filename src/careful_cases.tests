@@ -226,3 +226,53 @@ test "so is most of a sweep of the two lines" {
   swept = sweep(499.0, 501.0, two_lines, a => -2.0 * (a - 500.0) * bell(a - 500.0))
   expect swept.count(one => one.error <= 1e-4) > 500
 }
+
+table Leveling | from: F64 | to: F64 {
+  saturation   | 0.001     | 0.005
+  decay        | 1e-6      | 3e-6
+  edge         | 998.0     | 1002.0
+  line         | 498.0     | 502.0
+}
+
+// Returns the value and the slope.
+fn Leveling.at(self, a: F64) -> (F64, F64) {
+  match self {
+    :saturation => (a / (a + 0.001), 0.001 / (a + 0.001).powi(2))
+    :decay => ((-a / 1e-6).exp(), -1e6 * (-a / 1e-6).exp())
+    :edge => ((a - 1000.0).tanh(), 1.0 / (a - 1000.0).cosh().powi(2))
+    :line => (bell(a - 500.0), -2.0 * (a - 500.0) * bell(a - 500.0))
+  }
+}
+
+fn coarse_saturation(a: F64) -> F64 { (Leveling.saturation.at(a).0 * 100.0).round() / 100.0 }
+
+test "a saturating curve that's rounded to two places gets a slope of the right size" {
+  found = one_by_one(each(Scheme.all)).careful_estimate([0.001], x => [coarse_saturation(x[0])])
+  expect 100.0 <= found.matrix().get(0, 0) <= 400.0
+  expect_good_to(found, [250.0], 4.0)
+}
+
+test "and its errors hold in a sweep" {
+  _ = sweep(0.001, 0.002, coarse_saturation, a => Leveling.saturation.at(a).1)
+}
+
+test "so do those of four curves that level off, to three places or with noise" {
+  (curve, noise): (Leveling, Magnitude) = (each(Leveling.all), each(0.0, 0.001))
+  var rng = random.new(1)
+  swept = sweep(
+    curve.from,
+    curve.to,
+    a => {
+      exact = curve.at(a).0
+      if noise > 0.0 {
+        exact + noise * (2.0 * rng.float() - 1.0)
+      } else {
+        (exact * 1e3).round() / 1e3
+      }
+    },
+    a => curve.at(a).1,
+    noise,
+  )
+
+  expect swept.count(one => one.error <= 2.0 * one.truth.abs()) >= 500
+}
