@@ -73,3 +73,17 @@ test "an exact curve's slope is within a small error, whatever it does after it 
   curves = draw_curves(each(Shape.all), moves_again: each(false, true))
   for i, error in honest_errors(curves, value => value) { expect error <= 1e-3 / curves[i].width }
 }
+
+test "a rounded or noisy one's is within its error, if it's at least 100 times as high as that" {
+  curves = draw_curves(each(Shape.all), moves_again: each(false, true))
+  (size, is_noisy): (Magnitude, Bool) = (each(1e-2, 3e-3, 1e-3, 1e-6), each(false, true))
+  var rng = random.new(2)
+  errors = if is_noisy {
+    honest_errors(curves, value => value + size * (2.0 * rng.float() - 1.0), noise: size)
+  } else {
+    honest_errors(curves, value => (value / size).round() * size)
+  }
+
+  // Errors that were simply huge would be no use. The bends' own slopes are up to about 1 / width.
+  for i, error in errors { expect error <= 4.0 / curves[i].width }
+}
