@@ -13,7 +13,7 @@ None.
 7. I never get a matrix with a NaN or an infinity in it. I'm told which input or output was at fault.
 8. The spot check says when it couldn't tell. An output is inconclusive if the check could well have overlooked a missed slope as large as that output's largest, along any input, even if its row lists every input. One whose slopes are all 0 is inconclusive, unless it has no entries and never moved in the check.
 9. With two or more directions, a pattern that lacks a slope as large as its output's largest gets `:passed` at most one time in 20. That doesn't cover a slope that moves nothing in the check.
-10. For a smooth function with a complete pattern, at least 99 in 100 of a careful estimate's slopes are within their errors of the truth, also if its outputs are coarsely rounded or have the noise that I declared. That holds if it levels off and moves again far from my point, and an exact function's errors then stay small. An error needn't allow for what no trial can show. A term that's rounded inside my function isn't covered either, and is a limit in README.md.
+10. For a smooth function with a complete pattern, at least 99 in 100 of a careful estimate's slopes are within their errors of the truth, also if its outputs are coarsely rounded or have the noise that I declared. That holds if it levels off, or levels off and moves again, far from my point, and an exact function's errors then stay small. An error needn't allow for what no trial can show. Nor does this cover a term that's rounded inside my function, or a bend that's only some tens of times as high as the rounding or noise. README.md gives those limits.
 11. A careful estimate's errors are finite and never negative, a Hessian's are exactly symmetric, and they're withheld whenever the slopes are. A slope that never settles as the step shrinks gets an error at least as large as itself, unless its drift is lost in the noise.
 12. A careful estimate moves no input by more than a fifth of its size, or by 0.2 if it's smaller than 1, or by more than two of the steps that I gave. A step that I give is cut down to that fifth, and not refused. Only the central scheme moves an input against its step's sign.
 13. An ordinary estimate by the same plan, at the same point, accepts the steps that a careful one returns. They keep the signs of those that I gave.

@@ -63,7 +63,7 @@ test "and its example of a cutoff" {
 test "a kink nearby fools a careful estimate, unless its steps stop short of the kink" {
   (steps, slope): (List<F64>?, F64) = each((none, 1.0), ([5e-4], 0.0))
   careful = Plan.for_jacobian(Pattern.banded(1, 0, 0))
-    .careful_estimate([-0.003], x => [max(x[0], 0.0)], Options { steps })
+    .careful_estimate([-0.002], x => [max(x[0], 0.0)], Options { steps })
   expect careful.matrix().get(0, 0).is_near(slope, 0.05)
 }
 
