@@ -1,4 +1,5 @@
 # Reviews
+Bugs 1 to 5 have since been fixed, within README.md's limits. Bugs 6 and 7 are open.
 
 ## 2027-01-09, at 0aac209
 Three bugs were found, all through callers that aren't committed. None is in the cutoff.
