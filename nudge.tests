@@ -1,4 +1,5 @@
 import random
+import ./src/samples { robertson, robertson_pattern }
 
 fn neighbor_products(x: [F64]) -> List<F64> { List.filled_by(x.size - 1, i => x[i] * x[i + 1]) }
 
@@ -36,20 +37,15 @@ test "README.md's example passes" {
   expect "{probed_plan.groups.size} groups, {probed.check}" == "2 groups, passed"
 }
 
-fn rates(x: [F64]) -> List<F64> {
-  (a, b, c) = (x[0], x[1], x[2])
-  [-0.04 * a + 1e4 * b * c, 0.04 * a - 1e4 * b * c - 3e7 * b * b, 3e7 * b * b]
-}
-
 test "so does its example of a careful estimate" {
-  planned = Plan.for_jacobian(Pattern.of_rows(3, [[0, 1, 2], [0, 1, 2], [1]]))
+  planned = Plan.for_jacobian(robertson_pattern())
   expect planned.careful_calls() == 155 and planned.calls() == 8
-  expect planned.estimate([5e-4, 2e-9, 0.9995], rates).matrix().get(2, 1).to_fixed(3) == "0.567"
+  expect planned.estimate([5e-4, 2e-9, 0.9995], robertson).matrix().get(2, 1).to_fixed(3) == "0.567"
 
-  careful: CarefulEstimate = planned.careful_estimate([5e-4, 2e-9, 0.9995], rates)
+  careful: CarefulEstimate = planned.careful_estimate([5e-4, 2e-9, 0.9995], robertson)
   expect careful.matrix().get(2, 1).to_fixed(4) == "0.1200" and careful.errors().get(2, 1) < 1e-6
 
-  nearby = planned.estimate([5.05e-4, 2.02e-9, 0.9994], rates, Options { steps: careful.steps })
+  nearby = planned.estimate([5.05e-4, 2.02e-9, 0.9994], robertson, Options { steps: careful.steps })
   expect nearby.matrix().get(2, 1).to_fixed(4) == "0.1212"
 }
 

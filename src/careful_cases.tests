@@ -1,8 +1,10 @@
 // The cases that the owner gave for a careful estimate.
 import random
 import ./grouping { Kind }
+import ./helpers { Diverged, one_by_one, plan_for }
 import ./pattern { Entry, Pattern }
 import ./plan { CarefulEstimate, Options, Plan }
+import ./samples { exp_band, rising_point, robertson, robertson_pattern, robertson_slopes }
 import ./sampling { Magnitude, Scheme }
 
 // Each slope is within its error of the truth, and each error is at most that share of the truth.
@@ -14,20 +16,8 @@ fn expect_good_to(found: CarefulEstimate, truths: [F64], share: F64) {
   }
 }
 
-fn one_by_one(scheme: Scheme) -> Plan { Plan.for_jacobian(Pattern.banded(1, 0, 0), scheme) }
-
-fn robertson(x: [F64]) -> List<F64> {
-  (a, b, c) = (x[0], x[1], x[2])
-  [-0.04 * a + 1e4 * b * c, 0.04 * a - 1e4 * b * c - 3e7 * b * b, 3e7 * b * b]
-}
-
-fn robertson_slopes(x: [F64]) -> List<F64> {
-  (b, c) = (x[1], x[2])
-  [-0.04, 1e4 * c, 1e4 * b, 0.04, -1e4 * c - 6e7 * b, -1e4 * b, 6e7 * b]
-}
-
 test "Robertson's kinetics is good to 1e-5, and its steps serve at a point nearby" {
-  plan = Plan.for_jacobian(Pattern.of_rows(3, [[0, 1, 2], [0, 1, 2], [1]]), each(Scheme.all))
+  plan = Plan.for_jacobian(robertson_pattern(), each(Scheme.all))
   (point, last_slope): (List<F64>, F64) =
     each(([5e-4, 2e-9, 0.9995], 0.12), ([2e-8, 8e-14, 1.0], 4.8e-6))
   found = plan.careful_estimate(point, robertson)
@@ -73,7 +63,7 @@ test "outputs in single precision, or with declared noise, get honest and small 
     (Scheme.central, true, 0.005),
   )
   pattern = Pattern.of_rows(1000, List.filled_by(1000, i => [i, (i + 7) % 1000]))
-  point = List.filled_by(1000, i => 1.0 + F64(i) / 1000.0)
+  point = rising_point(1000)
   var rng = random.new(each(0..3))
   found = Plan.for_jacobian(pattern, scheme)
     .careful_estimate(
@@ -102,8 +92,6 @@ test "logarithms from 1e-12 to 1e12 are good to 1e-4, though trials may go below
   found = plan.careful_estimate(point, x => x.map(value => value.ln()))
   expect_good_to(found, point.map(value => 1.0 / value), 1e-4)
 }
-
-type Diverged {}
 
 test "the function's own failure is passed on at once" {
   var calls = 0
@@ -151,20 +139,12 @@ test "a square root at 0 fails with the central scheme, which leaves it no steps
 test "ten thousand outputs in a band pass and are good to 1e-5, in the announced calls" {
   (scheme, expected_calls) = each((Scheme.forward, 155), (Scheme.central, 157))
   (band, kind) = (Pattern.banded(10_000, 1, 1), each(Kind.all))
-  plan = if kind is :hessian {
-    Plan.for_hessian(band, scheme)
-  } else {
-    Plan.for_jacobian(band, scheme)
-  }
-
-  point = List.filled_by(10_000, i => 1.0 + F64(i) / 10_000.0)
+  plan = plan_for(kind, band, scheme)
+  point = rising_point(10_000)
   var calls = 0
   found = plan.careful_estimate(point, x => {
     calls += 1
-    List.filled_by(
-      x.size,
-      i => (x.get(i - 1) else 0.0) - 2.0 * x[i] + (x.get(i + 1) else 0.0) + x[i].exp(),
-    )
+    exp_band(x)
   })
 
   expect found.check == :passed

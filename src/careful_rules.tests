@@ -1,20 +1,12 @@
 // Tests the rules that every careful estimate keeps.
 import random
 import ./grouping { Kind }
+import ./helpers { one_by_one, plan_for }
 import ./pattern { Entry, Pattern }
 import ./plan { Options, Plan }
 import ./problem { Problem }
 import ./samples { Index, linear, random_point, weight }
 import ./sampling { Scheme }
-
-fn plan_for(kind: Kind, pattern: Pattern, scheme: Scheme, directions: Size = 2) -> Plan {
-  match kind {
-    :jacobian => Plan.for_jacobian(pattern, scheme, directions)
-    :hessian => Plan.for_hessian(pattern, scheme, directions)
-  }
-}
-
-fn one_by_one(scheme: Scheme) -> Plan { Plan.for_jacobian(Pattern.banded(1, 0, 0), scheme) }
 
 type Directions = Int where 0 <= it <= 3
 

@@ -2,6 +2,7 @@
 import sim
 import tasks
 import ./grouping { Kind }
+import ./helpers { one_output, plan_for }
 import ./matrix { Cutoff, Matrix }
 import ./pattern { Entry, Pattern }
 import ./plan { Options, Plan }
@@ -13,10 +14,6 @@ const exact_step = 1.0 / 1024.0
 // Unlike ==, this tells 0 from -0.
 fn are_same(found: [F64], expected: [F64]) -> Bool {
   found.map(value => value.bits()) == expected.map(value => value.bits())
-}
-
-fn one_output(input_count: Size, scheme: Scheme = :forward) -> Plan {
-  Plan.for_jacobian(Pattern.of_rows(input_count, [List.filled_by(input_count, i => i)]), scheme)
 }
 
 fn parabola(x: [F64]) -> List<F64> { [x[0] + x[1] * x[1]] }
@@ -115,7 +112,7 @@ test "a weak band of ten thousand keeps just its diagonal" {
   var calls = 0
   found = Plan.for_jacobian(Pattern.banded(10_000, 1, 1))
     .estimate(
-      List.filled_by(10_000, i => 1.0 + F64(i) / 10_000.0),
+      samples.rising_point(10_000),
       x => {
         calls += 1
         List.filled_by(
@@ -216,11 +213,7 @@ fn Trial.cutoff(self) -> Cutoff { @halvings.map(count => 1.0.ldexp(-count)) else
 
 fn Trial.plan(self) -> Plan {
   pattern = samples.square_of(@terms.map(term => (term.output, term.input)))
-  directions = if @is_checked { 2 } else { 0 }
-  match @kind {
-    :jacobian => Plan.for_jacobian(pattern, @scheme, directions)
-    :hessian => Plan.for_hessian(pattern, @scheme, directions)
-  }
+  plan_for(@kind, pattern, @scheme, directions: if @is_checked { 2 } else { 0 })
 }
 
 fn Trial.call(self, x: [F64], edit visited: List<List<F64>>) -> List<F64> {

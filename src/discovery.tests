@@ -1,4 +1,5 @@
-import ./plan { Plan }
+import ./grouping { Kind }
+import ./helpers { plan_for }
 import ./samples { Index, linear, random_point, waves }
 
 test "probing finds just the true pattern" (pairs: List<(Index, Index)>, seed: u8) {
@@ -188,12 +189,12 @@ test "probing keeps to the side that its steps are on" {
 test "probing the outputs that a spot check names completes a pattern" (
   given: List<(Index, Index)>,
   missed: List<(Index, Index)>,
-  is_hessian: Bool,
+  kind: Kind,
 ) {
   pattern = samples.square_of(given)
   whole = samples.square_of(given + missed)
-  truth = if is_hessian { whole.symmetric() } else { whole }
-  plan = if is_hessian { Plan.for_hessian(pattern) } else { Plan.for_jacobian(pattern) }
+  truth = if kind is :hessian { whole.symmetric() } else { whole }
+  plan = plan_for(kind, pattern, :forward)
   point = random_point(8, 1)
   named = if plan.estimate(point, x => linear(truth, x)).check is :incomplete(outputs) {
     outputs

@@ -2,6 +2,7 @@
 import ./discovery { ProbeOptions, complete_pattern, discover_pattern }
 import ./pattern { Pattern }
 import ./plan { Estimate, Options, Plan }
+import ./samples { exp_band, rising_point }
 
 fn switched(a: F64, b: F64, e: F64) -> F64 {
   if b > 0.0 { e } else { a }
@@ -91,12 +92,9 @@ test "so are the heights of 3,000 narrow peaks" {
 
 test "a smooth band of ten thousand outputs gets just its entries, in 400 calls" {
   var calls = 0
-  found = discover_pattern(List.filled_by(10_000, i => 1.0 + F64(i) / 10_000.0), x => {
+  found = discover_pattern(rising_point(10_000), x => {
     calls += 1
-    List.filled_by(
-      x.size,
-      i => (x.get(i - 1) else 0.0) - 2.0 * x[i] + (x.get(i + 1) else 0.0) + x[i].exp(),
-    )
+    exp_band(x)
   })
 
   expect found == Pattern.banded(10_000, 1, 1) and found.entries.size == 29_998

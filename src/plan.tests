@@ -1,3 +1,4 @@
+import ./helpers { Diverged, one_by_one, plan_for }
 import ./samples { Index, linear, random_point, waves, waves_slope, weight }
 
 // With whole numbers for inputs and steps, a linear function's slopes come out exactly.
@@ -49,8 +50,6 @@ test "a function may have more or fewer outputs than inputs" {
   expect found.matrix().values == pattern.entries.map(weight)
 }
 
-fn one_by_one() -> Plan { Plan.for_jacobian(Pattern.banded(1, 0, 0)) }
-
 test "a step grows with its input" {
   value = each(1e20, -1e20)
   found = one_by_one().estimate([value], x => [x[0] * x[0]])
@@ -64,8 +63,10 @@ test "rounding a nudged input doesn't spoil its slope" {
 
 test "nor does rounding on the far side of a central difference" {
   // Floats are twice as far apart below -1 as above it.
-  plan = Plan.for_jacobian(Pattern.banded(1, 0, 0), :central)
-  expect plan.estimate([-1.0], x => [x[0]], Options { steps: [1e-15] }).matrix().values == [1.0]
+  expect one_by_one(:central)
+      .estimate([-1.0], x => [x[0]], Options { steps: [1e-15] })
+      .matrix().values
+    == [1.0]
 }
 
 type Exponent = Int where -60 <= it <= 60
@@ -81,7 +82,7 @@ test "an input's slope along itself is exactly 1, however near a power of two it
   power = (if is_negative { -1.0 } else { 1.0 }).ldexp(exponent)
   spacing = power * F64.epsilon() / 2.0
   (value, step) = (power + F64(from_power) * spacing, F64(step_size) * spacing)
-  plan = Plan.for_jacobian(Pattern.banded(1, 0, 0), scheme)
+  plan = one_by_one(scheme)
   found = plan.estimate([value], x => [x[0]], Options { steps: [step] }) catch problem {
     expect problem == :bad_step(0) and (value + step == value or value - step == value)
     return
@@ -152,8 +153,6 @@ test "a bad answer from the function is refused" {
   expect one_by_one().estimate([0.0], x => [x[0].sign() * 1e305]) fails :slope_not_finite(0, 0)
 }
 
-type Diverged {}
-
 test "the function's own failure is passed on" {
   expect one_by_one().estimate([1.0], x => {
     if x[0] > 1.0 { fail Diverged {} }
@@ -214,8 +213,7 @@ test "a Hessian's pattern has to be square" {
 test "a plan tries as many directions as it was asked to, and announces their calls" {
   (scheme, directions) = (each(Scheme.all), each(0, 1, 5))
   band = Pattern.banded(8, 1, 1)
-  plan =
-    each(Plan.for_jacobian(band, scheme, directions), Plan.for_hessian(band, scheme, directions))
+  plan = plan_for(each(Kind.all), band, scheme, directions)
   var calls = 0
   found = plan.estimate(whole_point, x => {
     calls += 1

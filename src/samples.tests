@@ -1,4 +1,4 @@
-// Patterns that several modules' tests share.
+// Patterns and functions that several modules' tests share.
 import random
 import ./pattern { Entry, Pattern }
 
@@ -75,3 +75,30 @@ pub fn coupled_gradient(pattern: Pattern, x: [F64]) -> List<F64> {
 
   gradient
 }
+
+// Robertson's kinetics, whose second input is usually far too small for the default step.
+pub fn robertson(x: [F64]) -> List<F64> {
+  (a, b, c) = (x[0], x[1], x[2])
+  [-0.04 * a + 1e4 * b * c, 0.04 * a - 1e4 * b * c - 3e7 * b * b, 3e7 * b * b]
+}
+
+// Its slopes, in the order of `robertson_pattern`'s entries.
+pub fn robertson_slopes(x: [F64]) -> List<F64> {
+  (b, c) = (x[1], x[2])
+  [-0.04, 1e4 * c, 1e4 * b, 0.04, -1e4 * c - 6e7 * b, -1e4 * b, 6e7 * b]
+}
+
+pub fn robertson_pattern() -> Pattern { Pattern.of_rows(3, [[0, 1, 2], [0, 1, 2], [1]]) }
+
+pub fn second_differences(x: [F64]) -> List<F64> {
+  List.filled_by(x.size, i => (x.get(i - 1) else 0.0) - 2.0 * x[i] + (x.get(i + 1) else 0.0))
+}
+
+// A smooth function whose slopes are a symmetric band of three.
+pub fn exp_band(x: [F64]) -> List<F64> {
+  differences = second_differences(x)
+  List.filled_by(x.size, i => differences[i] + x[i].exp())
+}
+
+// A point whose inputs rise evenly from 1 toward 2.
+pub fn rising_point(size: Size) -> List<F64> { List.filled_by(size, i => 1.0 + F64(i) / F64(size)) }

@@ -1,4 +1,5 @@
 import ./grouping { Kind }
+import ./helpers { plan_for }
 import ./pattern { Pattern }
 import ./plan { Options, Plan }
 import ./samples { Index, coupled_gradient, linear, random_point, waves }
@@ -230,12 +231,7 @@ test "a complete pattern isn't blamed however its declared noise falls, and howe
   in_check: Sign,
 ) {
   pattern = Pattern.banded(length, length, length)
-  plan = if kind is :hessian {
-    Plan.for_hessian(pattern, scheme)
-  } else {
-    Plan.for_jacobian(pattern, scheme)
-  }
-
+  plan = plan_for(kind, pattern, scheme)
   var calls = 0
   found = plan.estimate(
     List.filled(length, 0.0),
@@ -295,12 +291,7 @@ test "an output that jumps for its group, and not in the check, is taken to be c
   // Only the group's nudge lands on the jump. In a Hessian, its slope is mirrored to output 0.
   (kind, scheme) = (each(Kind.all), each(Scheme.all))
   pattern = Pattern.banded(2, 1, 1)
-  plan = if kind is :hessian {
-    Plan.for_hessian(pattern, scheme)
-  } else {
-    Plan.for_jacobian(pattern, scheme)
-  }
-
+  plan = plan_for(kind, pattern, scheme)
   found = plan.estimate([0.0, 0.0], x => [x[0], if x[0] == 1.0 { 1e-3 } else { 0.0 }], Options {
     steps: [1.0, each(8.0, -0.125)],
   })

@@ -1,8 +1,10 @@
 // Tests that the spot check only passes an estimate if it could have seen a missed entry.
 import random
 import ./grouping { Kind }
+import ./helpers { plan_for }
 import ./pattern { Pattern }
 import ./plan { Options, Plan }
+import ./samples { exp_band, rising_point, second_differences }
 import ./sampling { Scheme }
 import ./spot_check { SpotCheck }
 
@@ -161,13 +163,6 @@ test "declared noise that swamps the steps is inconclusive, even if a row lists 
   expect plan.estimate([1.0], x => [x[0]], Options { steps, noise: 1e-6 }).check == expected
 }
 
-fn plan_for(kind: Kind, pattern: Pattern, scheme: Scheme) -> Plan {
-  match kind {
-    :jacobian => Plan.for_jacobian(pattern, scheme)
-    :hessian => Plan.for_hessian(pattern, scheme)
-  }
-}
-
 test "an incomplete output comes before an inconclusive one, and a constant is neither" {
   (last_row, expected): (List<Int>, SpotCheck) =
     each(([0], :incomplete([3])), ([0, 2], :inconclusive([2])))
@@ -188,18 +183,13 @@ test "so is one that moved by the same amount on both sides, which leaves no mis
   expect plan.estimate([0.0], x => [x[0].abs()]).check == :inconclusive([0])
 }
 
-fn second_differences(x: [F64]) -> List<F64> {
-  List.filled_by(x.size, i => (x.get(i - 1) else 0.0) - 2.0 * x[i] + (x.get(i + 1) else 0.0))
-}
-
 test "an ordinary function of ten thousand inputs passes" {
   (scheme, expected_calls) = each((Scheme.forward, 8), (Scheme.central, 13))
   plan = plan_for(each(Kind.all), Pattern.banded(10_000, 1, 1), scheme)
   var calls = 0
-  found = plan.estimate(List.filled_by(10_000, i => 1.0 + F64(i) / 10_000.0), x => {
+  found = plan.estimate(rising_point(10_000), x => {
     calls += 1
-    differences = second_differences(x)
-    List.filled_by(x.size, i => differences[i] + x[i].exp())
+    exp_band(x)
   })
 
   expect found.check == :passed and calls == expected_calls
@@ -235,7 +225,7 @@ test "a complete pattern passes up to README.md's limits, and is inconclusive we
 
   inputs = List.filled_by(if factor == 1 { length } else { 400 }, input => input)
   row = Plan.for_jacobian(Pattern.of_rows(inputs.size, [inputs]), scheme)
-  point = inputs.map(input => 1.0 + F64(input) / F64(inputs.size))
+  point = rising_point(inputs.size)
   expect row.estimate(point, x => [x.sum()], options).check == expected
 }
 
