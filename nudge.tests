@@ -1,4 +1,5 @@
 import random
+import ./src/helpers { counted, recorded }
 import ./src/samples { robertson, robertson_pattern }
 
 fn neighbor_products(x: [F64]) -> List<F64> { List.filled_by(x.size - 1, i => x[i] * x[i + 1]) }
@@ -67,10 +68,7 @@ test "a pattern that's given isn't probed for" {
   var calls = 0
   (found, estimate) = jacobian(
     [1.0, 2.0, 3.0],
-    x => {
-      calls += 1
-      neighbor_products(x)
-    },
+    x => counted(edit calls, neighbor_products(x)),
     Pattern.of_rows(3, [[0, 1], [2]]),
   )
 
@@ -81,10 +79,8 @@ test "a pattern that's given isn't probed for" {
 test "nor is a Hessian's, even if it lacks an entry" {
   (given, is_complete) = each((Pattern.banded(5, 1, 0), true), (Pattern.banded(5, 0, 0), false))
   var calls = 0
-  (found, estimate) = hessian(List.filled(5, 1.0), x => {
-    calls += 1
-    rosenbrock_gradient(x)
-  }, given)
+  (found, estimate) =
+    hessian(List.filled(5, 1.0), x => counted(edit calls, rosenbrock_gradient(x)), given)
 
   expect calls == found.calls()
   expect found.pattern.entries == given.symmetric().entries
@@ -107,6 +103,10 @@ test "a gradient needs an output for each input" {
   expect hessian([1.0, 2.0, 3.0], neighbor_products) fails :not_square
 }
 
+fn visit(x: [F64], edit visited: List<List<F64>>) -> List<F64> {
+  recorded(edit visited, x, neighbor_products(x))
+}
+
 test "no input moves by more than two steps, or backward unless the scheme is central" (
   scheme: Scheme,
   seed: u8,
@@ -114,24 +114,10 @@ test "no input moves by more than two steps, or backward unless the scheme is ce
   point: List<F64> = [1.0, -2.0, 0.0]
   steps: List<F64> = [0.5, -0.25, 0.125]
   var visited = List<List<F64>>()
-  found = discover(
-    point,
-    x => {
-      visited.push(x)
-      neighbor_products(x)
-    },
-    ProbeOptions { steps, seed },
-  )
+  found = discover(point, x => visit(x, edit visited), ProbeOptions { steps, seed })
 
   _ = Plan.for_jacobian(found, scheme)
-    .estimate(
-      point,
-      x => {
-        visited.push(x)
-        neighbor_products(x)
-      },
-      Options { steps, seed },
-    )
+    .estimate(point, x => visit(x, edit visited), Options { steps, seed })
 
   least = if scheme is :central { -1.0 } else { 0.0 }
   for x in visited {
@@ -149,20 +135,14 @@ fn points_visited(operation: Operation, steps: List<F64>?, seed: Int) -> List<Li
   guess = Pattern.of_rows(3, [[0], [1, 2]])
   var visited = List<List<F64>>()
   match operation {
-    :estimating => _ = Plan.for_jacobian(guess)
-      .estimate(point, x => recorded(x, edit visited), Options { steps, seed })
-    :discovering =>
-      _ = discover(point, x => recorded(x, edit visited), ProbeOptions { steps, seed })
+    :estimating => _ =
+      Plan.for_jacobian(guess).estimate(point, x => visit(x, edit visited), Options { steps, seed })
+    :discovering => _ = discover(point, x => visit(x, edit visited), ProbeOptions { steps, seed })
     :completing =>
-      _ = complete(guess, [0], point, x => recorded(x, edit visited), ProbeOptions { steps, seed })
+      _ = complete(guess, [0], point, x => visit(x, edit visited), ProbeOptions { steps, seed })
   }
 
   visited
-}
-
-fn recorded(x: [F64], edit visited: List<List<F64>>) -> List<F64> {
-  visited.push(x)
-  neighbor_products(x)
 }
 
 test "the same seed tries the same points, and another seed tries others" (seed: u8) {
@@ -200,7 +180,8 @@ test "completing refuses a function that varies by itself, unless its noise is d
 test "the spot check's points don't change" {
   var visited = List<List<F64>>()
   _ = Plan.for_jacobian(Pattern.of_rows(2, [[0]]), :central)
-    .estimate([0.0, 0.0], x => recorded(x, edit visited), Options { steps: [1.0, -2.0] })
+    .estimate([0.0, 0.0], x => visit(x, edit visited), Options { steps: [1.0, -2.0] })
+
   expect visited[3..].map(x => (x[0].round_to(6), x[1].round_to(6))) == [
     (0.700947, -1.621661),
     (1.134156, -2.623903),

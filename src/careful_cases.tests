@@ -1,7 +1,7 @@
 // The cases that the owner gave for a careful estimate.
 import random
 import ./grouping { Kind }
-import ./helpers { Diverged, one_by_one, plan_for }
+import ./helpers { Diverged, counted, one_by_one, plan_for }
 import ./pattern { Entry, Pattern }
 import ./plan { CarefulEstimate, Options, Plan }
 import ./samples { exp_band, rising_point, robertson, robertson_pattern, robertson_slopes }
@@ -142,10 +142,7 @@ test "ten thousand outputs in a band pass and are good to 1e-5, in the announced
   plan = plan_for(kind, band, scheme)
   point = rising_point(10_000)
   var calls = 0
-  found = plan.careful_estimate(point, x => {
-    calls += 1
-    exp_band(x)
-  })
+  found = plan.careful_estimate(point, x => counted(edit calls, exp_band(x)))
 
   expect found.check == :passed
   expect calls == plan.careful_calls() and calls == expected_calls

@@ -1,7 +1,7 @@
 // Tests the rules that every careful estimate keeps.
 import random
 import ./grouping { Kind }
-import ./helpers { one_by_one, plan_for }
+import ./helpers { counted, one_by_one, plan_for }
 import ./pattern { Entry, Pattern }
 import ./plan { Options, Plan }
 import ./problem { Problem }
@@ -18,10 +18,8 @@ test "each entry is recovered within its error, in the announced calls" (
 ) {
   plan = plan_for(kind, samples.square_of(pairs), scheme, directions)
   var calls = 0
-  found = plan.careful_estimate(random_point(8, 1), x => {
-    calls += 1
-    linear(plan.pattern, x)
-  })
+  found =
+    plan.careful_estimate(random_point(8, 1), x => counted(edit calls, linear(plan.pattern, x)))
 
   check_calls = directions * if scheme is :forward { 2 } else { 3 }
   expect calls == plan.careful_calls() and calls == 1 + 50 * plan.groups.size + check_calls

@@ -2,7 +2,7 @@
 import sim
 import tasks
 import ./grouping { Kind }
-import ./helpers { one_output, plan_for }
+import ./helpers { counted, one_output, plan_for }
 import ./matrix { Cutoff, Matrix }
 import ./pattern { Entry, Pattern }
 import ./plan { Options, Plan }
@@ -23,14 +23,7 @@ test "fuzz comes back as 0, and its entry stays in the pattern" {
   expect plan.estimate([1.0, 0.0], parabola).matrix().get(0, 1).is_near(1.5e-8, 1e-9)
 
   var calls = 0
-  found = plan.estimate(
-    [1.0, 0.0],
-    x => {
-      calls += 1
-      parabola(x)
-    },
-    Options { cutoff: 1e-6 },
-  )
+  found = plan.estimate([1.0, 0.0], x => counted(edit calls, parabola(x)), Options { cutoff: 1e-6 })
 
   expect are_same(found.matrix().values, [1.0, 0.0])
   expect found.matrix().pattern.has(0, 0) and found.matrix().pattern.has(0, 1)
@@ -87,14 +80,9 @@ test "a careful estimate's fuzz is cleared, and the rest is as with no cutoff" {
   plan = one_output(2)
   plain = plan.careful_estimate([1.0, 0.0], parabola)
   var calls = 0
-  found = plan.careful_estimate(
-    [1.0, 0.0],
-    x => {
-      calls += 1
-      parabola(x)
-    },
-    Options { cutoff: 1e-6 },
-  )
+  found = plan.careful_estimate([1.0, 0.0], x => counted(edit calls, parabola(x)), Options {
+    cutoff: 1e-6,
+  })
 
   expect are_same(found.matrix().values, [plain.matrix().get(0, 0), 0.0])
   expect found.steps == plain.steps and found.check == plain.check and calls == 105
@@ -108,20 +96,16 @@ test "an incomplete matrix is still withheld, and the unchecked one is cleaned" 
   expect are_same([found.unchecked_matrix.get(0, 2)], [0.0])
 }
 
+fn weak_band(x: [F64]) -> List<F64> {
+  List.filled_by(x.size, i => x[i] + 1e-6 * ((x.get(i - 1) else 0.0) + (x.get(i + 1) else 0.0)))
+}
+
 test "a weak band of ten thousand keeps just its diagonal" {
   var calls = 0
   found = Plan.for_jacobian(Pattern.banded(10_000, 1, 1))
-    .estimate(
-      samples.rising_point(10_000),
-      x => {
-        calls += 1
-        List.filled_by(
-          x.size,
-          i => x[i] + 1e-6 * ((x.get(i - 1) else 0.0) + (x.get(i + 1) else 0.0)),
-        )
-      },
-      Options { cutoff: 1e-4 },
-    )
+    .estimate(samples.rising_point(10_000), x => counted(edit calls, weak_band(x)), Options {
+      cutoff: 1e-4,
+    })
 
   slopes = found.matrix()
   expect found.check == :passed and calls == 8 and slopes.values.size == 29_998

@@ -1,5 +1,5 @@
 import ./grouping { Kind }
-import ./helpers { plan_for }
+import ./helpers { counted, plan_for }
 import ./samples { Index, linear, random_point, waves }
 
 test "probing finds just the true pattern" (pairs: List<(Index, Index)>, seed: u8) {
@@ -35,10 +35,8 @@ test "a sparse pattern takes few calls, and a dense output under three for each 
     (samples.arrowhead(250), 3 * 250),
   )
   var calls = 0
-  found = discover_pattern(random_point(truth.input_count, 1), x => {
-    calls += 1
-    linear(truth, x)
-  })
+  found =
+    discover_pattern(random_point(truth.input_count, 1), x => counted(edit calls, linear(truth, x)))
 
   expect found == truth
   expect calls <= most_calls + scouting_calls
@@ -107,10 +105,7 @@ test "declaring noise costs no calls if the second search finds nothing new" {
     var calls = 0
     _ = discover_pattern(
       random_point(64, 1),
-      x => {
-        calls += 1
-        linear(truth, x)
-      },
+      x => counted(edit calls, linear(truth, x)),
       ProbeOptions { noise },
     )
 
@@ -129,10 +124,7 @@ test "there are six searches if the second adds an entry, and otherwise two" {
   // it sees the slope, and otherwise 3.
   (value, search_calls) = each((-1e-6, 3 + 5 * 11), (-1.0, 2 * 11))
   var calls = 0
-  _ = discover_pattern(List.filled(17, value), x => {
-    calls += 1
-    [min(x[0], 0.0)]
-  })
+  _ = discover_pattern(List.filled(17, value), x => counted(edit calls, [min(x[0], 0.0)]))
 
   expect calls == 2 + search_calls + scouting_calls
 }
@@ -215,10 +207,8 @@ test "completing doesn't pay for an output that it wasn't asked about" {
   truth = samples.arrowhead(256)
   guess = Pattern.new(256, 256, truth.entries.filter(entry => entry.output != 3))
   var calls = 0
-  found = complete_pattern(guess, [3], random_point(256, 1), x => {
-    calls += 1
-    linear(truth, x)
-  })
+  found =
+    complete_pattern(guess, [3], random_point(256, 1), x => counted(edit calls, linear(truth, x)))
 
   expect found == truth
   expect calls <= 64 + scouting_calls
@@ -255,10 +245,7 @@ test "probing refuses a bad point or step before any call" {
 test "an output that isn't finite ends the probing, whichever call returns it" {
   point = List.filled(each(2, 17), 1.0)
   var total = 0
-  _ = discover_pattern(point, x => {
-    total += 1
-    [x[0], 0.0]
-  })
+  _ = discover_pattern(point, x => counted(edit total, [x[0], 0.0]))
 
   for bad_call in 1..=total {
     var calls = 0

@@ -1,5 +1,6 @@
 // The cases that the owner gave for probing, in which one input hides another's slope.
 import ./discovery { ProbeOptions, complete_pattern, discover_pattern }
+import ./helpers { counted }
 import ./pattern { Pattern }
 import ./plan { Estimate, Options, Plan }
 import ./samples { exp_band, rising_point }
@@ -67,10 +68,10 @@ test "with steps that suit the peak, its estimate passes too" {
 // Expects probing to find input `stride * i` for nearly each of 3,000 outputs i.
 fn expect_most_found(point: [F64], stride: Int, output_at: fn([F64], Int) -> F64) {
   var calls = 0
-  found = discover_pattern(point, x => {
-    calls += 1
-    List.filled_by(3000, i => output_at(x, stride * i))
-  })
+  found = discover_pattern(
+    point,
+    x => counted(edit calls, List.filled_by(3000, i => output_at(x, stride * i))),
+  )
 
   expect calls <= 2000
   expect found.entries.count(entry => entry.input == stride * entry.output) >= 2970
@@ -92,10 +93,7 @@ test "so are the heights of 3,000 narrow peaks" {
 
 test "a smooth band of ten thousand outputs gets just its entries, in 400 calls" {
   var calls = 0
-  found = discover_pattern(rising_point(10_000), x => {
-    calls += 1
-    exp_band(x)
-  })
+  found = discover_pattern(rising_point(10_000), x => counted(edit calls, exp_band(x)))
 
   expect found == Pattern.banded(10_000, 1, 1) and found.entries.size == 29_998
   expect calls <= 400

@@ -25,3 +25,15 @@ pub fn one_by_one(scheme: Scheme = :forward) -> Plan { one_output(1, scheme) }
 
 // A failure of the user's own function.
 pub data Diverged {}
+
+// Counts a call of the user's function, and passes its outputs on.
+pub fn counted(edit calls: Int, take outputs: List<F64>) -> List<F64> {
+  calls += 1
+  outputs
+}
+
+// Does the same, but keeps the point at which it was called.
+pub fn recorded(edit visited: List<List<F64>>, x: [F64], take outputs: List<F64>) -> List<F64> {
+  visited.push(x)
+  outputs
+}

@@ -1,4 +1,4 @@
-import ./helpers { Diverged, one_by_one, plan_for }
+import ./helpers { Diverged, counted, one_by_one, plan_for, recorded }
 import ./samples { Index, linear, random_point, waves, waves_slope, weight }
 
 // With whole numbers for inputs and steps, a linear function's slopes come out exactly.
@@ -12,14 +12,9 @@ test "each Jacobian entry is recovered, in the announced calls" (
   pattern = samples.square_of(pairs)
   plan = Plan.for_jacobian(pattern, scheme)
   var calls = 0
-  found = plan.estimate(
-    whole_point,
-    x => {
-      calls += 1
-      linear(pattern, x)
-    },
-    Options { steps: whole_steps },
-  )
+  found = plan.estimate(whole_point, x => counted(edit calls, linear(pattern, x)), Options {
+    steps: whole_steps,
+  })
 
   expect found.matrix().values == pattern.entries.map(weight)
   expect calls == plan.calls()
@@ -95,10 +90,7 @@ test "an estimate nudges each group in turn by its steps, and nothing else" {
   scheme = each(Scheme.all)
   var visited = List<List<F64>>()
   plan = Plan.for_jacobian(Pattern.of_rows(3, [[0, 1], [1, 2]]), scheme, check_directions: 0)
-  _ = plan.estimate([0.0, -1000.0, 2.0], x => {
-    visited.push(x)
-    [x[0] + x[1], x[1] + x[2]]
-  })
+  _ = plan.estimate([0.0, -1000.0, 2.0], x => recorded(edit visited, x, [x[0] + x[1], x[1] + x[2]]))
 
   // Each row has how many of each input's default steps a call is from the point.
   unit = if scheme is :forward { 1.49e-8 } else { 6.055e-6 }
@@ -168,14 +160,9 @@ test "each Hessian entry is recovered, in the announced calls" (
   pattern = given.symmetric()
   plan = Plan.for_hessian(given, scheme)
   var calls = 0
-  found = plan.estimate(
-    whole_point,
-    x => {
-      calls += 1
-      linear(pattern, x)
-    },
-    Options { steps: whole_steps },
-  )
+  found = plan.estimate(whole_point, x => counted(edit calls, linear(pattern, x)), Options {
+    steps: whole_steps,
+  })
 
   expect found.matrix().pattern.entries == pattern.entries
   expect found.matrix().values == pattern.entries.map(weight)
@@ -215,10 +202,7 @@ test "a plan tries as many directions as it was asked to, and announces their ca
   band = Pattern.banded(8, 1, 1)
   plan = plan_for(each(Kind.all), band, scheme, directions)
   var calls = 0
-  found = plan.estimate(whole_point, x => {
-    calls += 1
-    linear(band, x)
-  })
+  found = plan.estimate(whole_point, x => counted(edit calls, linear(band, x)))
 
   expect calls == if scheme is :forward { 4 + 2 * directions } else { 7 + 3 * directions }
   expect plan.calls() == calls

@@ -1,5 +1,5 @@
 import ./grouping { Kind }
-import ./helpers { plan_for }
+import ./helpers { counted, plan_for }
 import ./pattern { Pattern }
 import ./plan { Options, Plan }
 import ./samples { Index, coupled_gradient, linear, random_point, waves }
@@ -389,10 +389,7 @@ test "each further direction notices more" {
 test "a skipped check takes no calls, and says that it was skipped" {
   plan = Plan.for_jacobian(Pattern.banded(9, 1, 1), check_directions: 0)
   var calls = 0
-  found = plan.estimate(random_point(9, 1), x => {
-    calls += 1
-    waves(plan.pattern, x)
-  })
+  found = plan.estimate(random_point(9, 1), x => counted(edit calls, waves(plan.pattern, x)))
 
   expect found.check == :skipped and calls == 4 and plan.calls() == 4
   expect found.outputs == waves(plan.pattern, random_point(9, 1))

@@ -1,7 +1,7 @@
 // Tests that the spot check only passes an estimate if it could have seen a missed entry.
 import random
 import ./grouping { Kind }
-import ./helpers { plan_for }
+import ./helpers { counted, plan_for }
 import ./pattern { Pattern }
 import ./plan { Options, Plan }
 import ./samples { exp_band, rising_point, second_differences }
@@ -14,10 +14,8 @@ fn without_second_input(scheme: Scheme = :forward) -> Plan {
 
 test "a missed input with an infinite slope doesn't pass as curvature" {
   var calls = 0
-  found = without_second_input().estimate([1.0, 0.0], x => {
-    calls += 1
-    [x[0] + x[1].sqrt()]
-  })
+  found =
+    without_second_input().estimate([1.0, 0.0], x => counted(edit calls, [x[0] + x[1].sqrt()]))
 
   expect found.check == :inconclusive([0]) and calls == 6
   expect found.matrix().values == [8193.0]
@@ -187,10 +185,7 @@ test "an ordinary function of ten thousand inputs passes" {
   (scheme, expected_calls) = each((Scheme.forward, 8), (Scheme.central, 13))
   plan = plan_for(each(Kind.all), Pattern.banded(10_000, 1, 1), scheme)
   var calls = 0
-  found = plan.estimate(rising_point(10_000), x => {
-    calls += 1
-    exp_band(x)
-  })
+  found = plan.estimate(rising_point(10_000), x => counted(edit calls, exp_band(x)))
 
   expect found.check == :passed and calls == expected_calls
 }

@@ -15,14 +15,15 @@ fn gradient(x: [F64]) -> List<F64> {
   outputs
 }
 
+fn counted_gradient(edit calls: Int, x: [F64]) -> List<F64> {
+  calls += 1
+  gradient(x)
+}
+
 fn check_plan(plan: Plan, point: [F64]) {
   start = Clock.monotonic()
   var calls = 0
-  estimate = plan.estimate(point, x => {
-    calls += 1
-    gradient(x)
-  })
-
+  estimate = plan.estimate(point, x => counted_gradient(edit calls, x))
   Console.print("{plan.kind}: {calls} calls in {Clock.monotonic() - start}")
   if calls != 8 or plan.calls() != 8 { panic("a band of three should take 8 calls") }
   if estimate.check is not :passed { panic("an ordinary function should pass") }
@@ -40,11 +41,7 @@ fn check_plan(plan: Plan, point: [F64]) {
 fn check_careful(plan: Plan, point: [F64]) {
   start = Clock.monotonic()
   var calls = 0
-  estimate = plan.careful_estimate(point, x => {
-    calls += 1
-    gradient(x)
-  })
-
+  estimate = plan.careful_estimate(point, x => counted_gradient(edit calls, x))
   Console.print("careful {plan.kind}: {calls} calls in {Clock.monotonic() - start}")
   if calls != 155 or plan.careful_calls() != 155 { panic("a band of three should take 155 calls") }
   if estimate.check is not :passed { panic("an ordinary function should pass") }
@@ -89,11 +86,7 @@ fn main() {
   point = List.filled_by(size, i => F64(i).sin())
   start = Clock.monotonic()
   var calls = 0
-  pattern = nudge.discover(point, x => {
-    calls += 1
-    gradient(x)
-  })
-
+  pattern = nudge.discover(point, x => counted_gradient(edit calls, x))
   Console.print("probing: {calls} calls in {Clock.monotonic() - start}")
   if pattern.entries != Pattern.banded(size, 1, 1).entries {
     panic("probing found the wrong pattern")
