@@ -1,8 +1,9 @@
 // Plans and small tools that several modules' tests share.
 import ./grouping { Kind }
 import ./pattern { Pattern }
-import ./plan { Plan, default_check_directions }
+import ./plan { CarefulEstimate, Plan, default_check_directions }
 import ./sampling { Scheme }
+import ./spot_check { SpotCheck }
 
 pub fn plan_for(
   kind: Kind,
@@ -36,4 +37,32 @@ pub fn counted(edit calls: Int, take outputs: List<F64>) -> List<F64> {
 pub fn recorded(edit visited: List<List<F64>>, x: [F64], take outputs: List<F64>) -> List<F64> {
   visited.push(x)
   outputs
+}
+
+// Each slope is within its error of the truth, and each error is at most that share of the truth.
+pub fn expect_good_to(found: CarefulEstimate, truths: [F64], share: F64) {
+  expect truths.size == found.matrix().values.size
+  for at, truth in truths {
+    expect (found.matrix().values[at] - truth).abs() <= found.errors().values[at]
+    expect found.errors().values[at] <= share * truth.abs()
+  }
+}
+
+// A missed slope is credited to another input of its group, or lost, or missed twice in a Hessian.
+pub type Miss = credited | lost | mirrored
+
+pub fn Miss.plan(self, scheme: Scheme) -> Plan {
+  match self {
+    :credited => Plan.for_jacobian(Pattern.of_rows(2, [[0], [1]]), scheme)
+    :lost => Plan.for_jacobian(Pattern.of_rows(2, [[0], [0, 1]]), scheme)
+    :mirrored => Plan.for_hessian(Pattern.banded(2, 0, 0), scheme)
+  }
+}
+
+// Returns the verdict that names just the outputs for which a pattern lacks a true entry.
+pub fn right_verdict(pattern: Pattern, truth: Pattern) -> SpotCheck {
+  lacking = truth.entries.filter(entry => not pattern.has(entry.output, entry.input))
+  var named = lacking.map(entry => entry.output)
+  named.dedup()
+  if named.is_empty() { :passed } else { :incomplete(named) }
 }

@@ -102,3 +102,5 @@ pub fn exp_band(x: [F64]) -> List<F64> {
 
 // A point whose inputs rise evenly from 1 toward 2.
 pub fn rising_point(size: Size) -> List<F64> { List.filled_by(size, i => 1.0 + F64(i) / F64(size)) }
+
+pub fn huge_sum(x: [F64]) -> List<F64> { [1e9 + x[0] + 2.0 * x[1]] }

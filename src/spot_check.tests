@@ -1,5 +1,5 @@
 import ./grouping { Kind }
-import ./helpers { counted, plan_for }
+import ./helpers { counted, plan_for, right_verdict }
 import ./pattern { Pattern }
 import ./plan { Options, Plan }
 import ./samples { Index, coupled_gradient, linear, random_point, waves }
@@ -11,12 +11,8 @@ test "it names just the outputs that lack an entry" (
 ) {
   pattern = samples.square_of(given)
   truth = samples.square_of(given + missed)
-  lacking = truth.entries.filter(entry => not pattern.has(entry.output, entry.input))
-  var expected = lacking.map(entry => entry.output)
-  expected.dedup()
-
   found = Plan.for_jacobian(pattern, scheme).estimate(random_point(8, 1), x => linear(truth, x))
-  expect found.check == if expected.is_empty() { :passed } else { :incomplete(expected) }
+  expect found.check == right_verdict(pattern, truth)
 }
 
 test "one missed entry is found among ten thousand outputs" {

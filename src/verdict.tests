@@ -1,7 +1,7 @@
 // Tests that the spot check only passes an estimate if it could have seen a missed entry.
 import random
 import ./grouping { Kind }
-import ./helpers { counted, plan_for }
+import ./helpers { Miss, counted, plan_for }
 import ./pattern { Pattern }
 import ./plan { Options, Plan }
 import ./samples { exp_band, rising_point, second_differences }
@@ -53,17 +53,6 @@ type Blur =
 
 // A blur's size, as a power of two.
 type Severity = Int where 0 <= it <= 52
-
-// A missed slope is credited to another input of its group, or lost, or missed twice in a Hessian.
-type Miss = credited | lost | mirrored
-
-fn Miss.plan(self, scheme: Scheme) -> Plan {
-  match self {
-    :credited => Plan.for_jacobian(Pattern.of_rows(2, [[0], [1]]), scheme)
-    :lost => Plan.for_jacobian(Pattern.of_rows(2, [[0], [0, 1]]), scheme)
-    :mirrored => Plan.for_hessian(Pattern.banded(2, 0, 0), scheme)
-  }
-}
 
 // Returns an output whose slopes along two inputs are equal, from how far each input has moved.
 fn Blur.output(self, size: F64, a: F64, b: F64, edit rng: random.Rng) -> F64 {
