@@ -1,11 +1,8 @@
 // Finds a function's pattern by probing it.
 //
-// It starts with the inputs in a few large blocks, and keeps splitting the blocks that an output
-// responds to. Blocks that share no output are nudged at once, just as a plan's inputs are.
-//
-// One input of a block can hide another's effect. So a few inputs are nudged singly instead, and
-// with more, scouting looks for what the blocks hid.
-part scouting, singly
+// A few inputs are nudged one at a time (singly.stet). More are searched by blocks (blocks.stet),
+// in which one input can hide another's effect, so scouting then looks for those (scouting.stet).
+part blocks, scouting, singly
 
 import random
 import ./grouping { Grouping, positions_by_key }
@@ -18,9 +15,6 @@ const relative_step = 1e-4
 
 // Up to this many inputs are nudged one at a time, in place of blocks.
 const few_inputs = 16
-
-// Splitting in 4 takes as few calls as halving does on a band, and fewer on a dense output.
-const parts_per_block = 4
 
 // A search misses two effects that cancel to within an output's noise or rounding, which is one
 // pair in twenty if that's a hundredth of each. So a function may be searched this many more times.
@@ -190,77 +184,4 @@ fn probe<E>(
   }
 
   scout(f, whole, probe_blocks(f, sites, known, outputs, options.noise), outputs, options)
-}
-
-// Adds what the outputs respond to at each site in turn. It stops at the second if that adds
-// nothing. Otherwise searches of this function miss entries, and one that adds none may just be
-// unlucky.
-fn probe_blocks<E>(
-  f: fn([F64]) -> List<F64> fails E,
-  sites: [Site],
-  take known: Pattern,
-  outputs: [Int],
-  noise: Magnitude,
-) -> Pattern fails E | Problem {
-  for at, site in sites {
-    size_before = known.entries.size
-    responses = search(f, site, known, outputs, noise)
-    known = Pattern.new(known.output_count, known.input_count, known.entries + responses)
-    if at == 1 and known.entries.size == size_before { break }
-  }
-
-  known
-}
-
-// Returns what the outputs respond to at one site.
-fn search<E>(
-  f: fn([F64]) -> List<F64> fails E,
-  site: Site,
-  known: Pattern,
-  outputs: [Int],
-  noise: Magnitude,
-) -> List<Entry> fails E | Problem {
-  Site { point, steps } = site
-  unmoved = evaluate(f, point, known.output_count)
-
-  var width = parts_per_block
-  while width < point.size { width *= parts_per_block }
-
-  // In these entries, an input stands for a block of `width` inputs.
-  var responses = outputs.map(output => Entry { output, input: 0 })
-  while width > 1 {
-    width /= parts_per_block
-    suspects = split_blocks(responses, known, width)
-    grouping = Grouping.new(suspects, :jacobian)
-    inputs = positions_by_key(
-      List.filled_by(point.size, input => grouping.group_of[input / width]),
-      grouping.count,
-    )
-    tested = suspects.entries.group_by(entry => grouping.group_of[entry.input])
-    responses = []
-    for group, entries in tested {
-      moved = evaluate(f, nudged(point, inputs[group], steps, 1.0), unmoved.size)
-      responses.append(
-        entries.filter(entry => differ(moved[entry.output], unmoved[entry.output], noise))
-      )
-    }
-  }
-
-  responses
-}
-
-// Returns a pattern over blocks of `width` inputs, with each part of the blocks that responded.
-// It has the known entries' blocks too. Otherwise the a and b of an a * b that's 0 could be nudged
-// together, and a third input would get the blame.
-fn split_blocks(responses: [Entry], known: Pattern, width: Int) -> Pattern fails Problem {
-  block_count = known.input_count.ceil_div(width)
-  var entries = known.entries.map(entry => Entry { ..entry, input: entry.input / width })
-  for entry in responses {
-    first = entry.input * parts_per_block
-    for input in first..min(first + parts_per_block, block_count) {
-      entries.push(Entry { ..entry, input })
-    }
-  }
-
-  Pattern.new(known.output_count, block_count, entries)
 }

@@ -37,7 +37,7 @@ fn scout<E>(
       lacking = without_entries(movers, known, inputs)
       if not lacking.is_empty() {
         blank = Pattern.new(known.output_count, known.input_count, [])
-        responses = search(
+        responses = search_blocks(
           point => {
             calls += 1
             f(point)
