@@ -1,4 +1,4 @@
-// Tests the cutoff, which clears slight slopes. The owner's cases come first.
+// Tests the cutoff, which clears slight slopes.
 import sim
 import tasks
 import ./grouping { Kind }
@@ -161,7 +161,7 @@ test "so are 99 in 100 of a curved function's slopes, whatever the cutoff" {
   expect outside <= pattern.entries.size / 100
 }
 
-// The ticket's definition, worked out the slow way.
+// What it means for a slope to be slight, worked out the slow way.
 fn is_slight(slopes: Matrix, entry: Entry, cutoff: F64) -> Bool {
   sizes = List.filled_by(slopes.pattern.input_count, input => slopes.get(entry.output, input).abs())
   slopes.get(entry.output, entry.input).abs() < cutoff * (sizes.max() else 0.0)

@@ -66,3 +66,6 @@ pub fn right_verdict(pattern: Pattern, truth: Pattern) -> SpotCheck {
   named.dedup()
   if named.is_empty() { :passed } else { :incomplete(named) }
 }
+
+// Scouting makes one call at the point, and then two in each of its 128 quiet rounds.
+pub const scouting_calls = 257

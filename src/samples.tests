@@ -104,3 +104,12 @@ pub fn exp_band(x: [F64]) -> List<F64> {
 pub fn rising_point(size: Size) -> List<F64> { List.filled_by(size, i => 1.0 + F64(i) / F64(size)) }
 
 pub fn huge_sum(x: [F64]) -> List<F64> { [1e9 + x[0] + 2.0 * x[1]] }
+
+// In each of these three, a's slope is hidden if the other inputs are nudged along with it.
+pub fn switched(a: F64, b: F64, e: F64) -> F64 {
+  if b > 0.0 { e } else { a }
+}
+
+pub fn shortfall(a: F64, b: F64, c: F64) -> F64 { max(a - b - c, 0.0) }
+
+pub fn peak(a: F64, b: F64) -> F64 { a * (-(1.7e9 - b).powi(2)).exp() }

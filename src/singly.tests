@@ -1,9 +1,58 @@
-// Tests what probing promises of any function of up to 16 inputs.
-import random
-import ./discovery { ProbeOptions, complete_pattern, discover_pattern }
-import ./pattern { Pattern }
-import ./plan { Options, Plan }
-import ./sampling { Magnitude }
+// Tests the probing of up to 16 inputs. A few known functions come first, and then random ones.
+import ./plan { Estimate, Options, Plan }
+import ./samples { peak, shortfall, switched }
+
+// Expects both probing and mending to find input 0, and returns an estimate by the probed pattern.
+fn probed_estimate(point: [F64], f: fn([F64]) -> List<F64>, steps: List<F64>? = none) -> Estimate {
+  seed = each(0..100)
+  expect complete_pattern(Pattern.of_rows(5, [[4]]), [0], point, f, ProbeOptions { seed }).has(0, 0)
+  found = discover_pattern(point, f, ProbeOptions { seed })
+  expect found.has(0, 0)
+  Plan.for_jacobian(found).estimate(point, f, Options { steps, seed })
+}
+
+fn has_unit_slope(estimate: Estimate, input: Int) -> Bool {
+  estimate.unchecked_matrix.get(0, input).is_near(1.0, 1e-6)
+}
+
+fn is_fooled(estimate: Estimate) -> Bool {
+  estimate.check == :passed and not has_unit_slope(estimate, 0)
+}
+
+test "the input that a switch selects is found, at the threshold" {
+  expect not is_fooled(probed_estimate([1.0, 0.0, 1.0, 1.0, 1.0], x => [
+    switched(x[0], x[1], x[4]),
+  ]))
+}
+
+test "just short of the threshold, its estimate passes too" {
+  estimate = probed_estimate([1.0, -1e-5, 1.0, 1.0, 1.0], x => [switched(x[0], x[1], x[4])])
+  expect estimate.check == :passed and has_unit_slope(estimate, 0)
+}
+
+test "a shortfall's demand is found, though its supplies outweigh it" {
+  zeros = List.filled(5, 0.0)
+  expect not is_fooled(
+    each(
+      probed_estimate(zeros, x => [shortfall(x[0], x[1], x[2]) + x[4]]),
+      probed_estimate(zeros, x => [max(x[0] - 4.0 * x[1], 0.0) + x[4]]),
+    )
+  )
+}
+
+test "the height of a narrow peak is found, though it's 0" {
+  expect not is_fooled(probed_estimate([0.0, 1.7e9, 0.0, 0.0, 0.0], x => [peak(x[0], x[1]) + x[4]]))
+}
+
+test "with steps that suit the peak, its estimate passes too" {
+  estimate = probed_estimate(
+    [0.0, 1.7e9, 0.0, 0.0, 0.0],
+    x => [peak(x[0], x[1]) + x[4]],
+    List.filled(5, 1e-6),
+  )
+
+  expect estimate.check == :passed and has_unit_slope(estimate, 0) and has_unit_slope(estimate, 4)
+}
 
 type InputCount = Int where 3 <= it <= 16
 
