@@ -38,7 +38,7 @@ test "README.md's example passes" {
   expect "{probed_plan.groups.size} groups, {probed.check}" == "2 groups, passed"
 }
 
-test "so does its example of a careful estimate" {
+test "README.md's example of a careful estimate gives what it shows" {
   planned = Plan.for_jacobian(robertson_pattern())
   expect planned.careful_calls() == 155 and planned.calls() == 8
   expect planned.estimate([5e-4, 2e-9, 0.9995], robertson).matrix().get(2, 1).to_fixed(3) == "0.567"
@@ -50,7 +50,7 @@ test "so does its example of a careful estimate" {
   expect nearby.matrix().get(2, 1).to_fixed(4) == "0.1212"
 }
 
-test "and its example of a cutoff" {
+test "README.md's example of a cutoff gives what it shows" {
   cutoff: Cutoff = 1e-6
   estimate = Plan.for_jacobian(Pattern.of_rows(2, [[0, 1]]))
     .estimate([1.0, 0.0], x => [x[0] + x[1] * x[1]], Options { cutoff })
@@ -76,7 +76,7 @@ test "a pattern that's given isn't probed for" {
   expect estimate.check == :incomplete([1])
 }
 
-test "nor is a Hessian's, even if it lacks an entry" {
+test "a Hessian's pattern that's given isn't probed for, even if it lacks an entry" {
   (given, is_complete) = each((Pattern.banded(5, 1, 0), true), (Pattern.banded(5, 0, 0), false))
   var calls = 0
   (found, estimate) =

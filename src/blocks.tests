@@ -2,7 +2,10 @@
 import ./helpers { counted, scouting_calls }
 import ./samples { Index, exp_band, linear, random_point, rising_point, waves }
 
-test "so it does among too many inputs to nudge singly" (pairs: List<(Index, Index)>, seed: u8) {
+test "probing finds just the true pattern among too many inputs to nudge singly" (
+  pairs: List<(Index, Index)>,
+  seed: u8,
+) {
   truth = Pattern.new(8, 24, pairs.map(((output, input)) => Entry { output, input: 3 * input }))
   expect discover_pattern(random_point(24, seed), x => waves(truth, x), ProbeOptions { seed })
     == truth
@@ -67,7 +70,7 @@ test "effects that cancel to within the declared noise are found by searching ag
   expect found.entries.all(entry => 0 <= entry.input - entry.output <= 1)
 }
 
-test "so are effects that cancel to within an output's own rounding" {
+test "effects that cancel to within an output's own rounding are found" {
   // Each effect is at least 13 times the spacing of floats at 1e10.
   found = discover_pattern(
     List.filled(5001, 1.0),

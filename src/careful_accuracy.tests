@@ -123,7 +123,7 @@ test "a slope of 0 at a round number gets a small error, if another input moves 
   expect found.matrix().get(0, 1) == 0.0 and found.errors().get(0, 1) < 1e-12
 }
 
-test "but a slope that's too faint to move a coarse output is within its error" {
+test "a slope that's too faint to move a coarse output is within its error" {
   plan = Plan.for_jacobian(Pattern.of_rows(2, [[0, 1]]), each(Scheme.all))
   offset = each(0.0, 5.0)
   found =

@@ -8,7 +8,7 @@ import ./sampling { Scheme }
 
 type Directions = Int where 0 <= it <= 3
 
-test "each entry is recovered within its error, in the announced calls" (
+test "a careful estimate recovers each entry within its error, in the announced calls" (
   pairs: List<(Index, Index)>,
   kind: Kind,
   scheme: Scheme,
@@ -32,14 +32,14 @@ test "each entry is recovered within its error, in the announced calls" (
   }
 }
 
-test "a function may have no inputs or no outputs" {
+test "a careful estimate's function may have no inputs or no outputs" {
   pattern = each(Pattern.of_rows(3, []), Pattern.of_rows(0, [[]]))
   found = Plan.for_jacobian(pattern, each(Scheme.all))
     .careful_estimate(List.filled(pattern.input_count, 0.0), x => linear(pattern, x))
   expect found.check == :passed and found.steps.size == pattern.input_count
 }
 
-test "the function's own failure is passed on at once" {
+test "a careful estimate passes the function's own failure on at once" {
   var calls = 0
   expect one_by_one(each(Scheme.all)).careful_estimate([1.0], x => {
     calls += 1
@@ -50,7 +50,7 @@ test "the function's own failure is passed on at once" {
   expect calls == 3
 }
 
-test "a step of 0 is refused before any call" {
+test "a careful estimate refuses a step of 0 before any call" {
   expect one_by_one(:forward).careful_estimate([0.999], _ => panic("it was called"), Options {
     steps: [0.0],
   }) fails :bad_step(0)
@@ -62,7 +62,7 @@ test "a square root at 0 fails with the central scheme, which leaves it no steps
   )
 }
 
-test "it fails, naming the output, if that isn't finite at the point or in the spot check" {
+test "a careful estimate fails if an output isn't finite at the point or in the spot check" {
   plan = Plan.for_jacobian(Pattern.banded(2, 0, 0), each(Scheme.all))
   bad_call = each(1, 52, plan.careful_calls())
   var calls = 0

@@ -43,7 +43,7 @@ fn sweep(
   swept
 }
 
-test "so is most of a sweep of the two lines" {
+test "most slopes in a sweep of two spectral lines are good to 1e-4" {
   swept = sweep(499.0, 501.0, two_lines, a => -2.0 * (a - 500.0) * bell(a - 500.0))
   expect swept.count(one => one.error <= 1e-4) > 500
 }
@@ -73,11 +73,11 @@ test "a saturating curve that's rounded to two places gets a slope of the right 
   expect_good_to(found, [250.0], 4.0)
 }
 
-test "and its errors hold in a sweep" {
+test "the errors hold in a sweep of a saturating curve that's rounded to two places" {
   _ = sweep(0.001, 0.002, coarse_saturation, a => KnownCurve.saturation.at(a).1)
 }
 
-test "so do those of four curves that level off, to three places or with noise" {
+test "the errors hold for four curves that level off, rounded to three places or with noise" {
   (curve, noise): (KnownCurve, Magnitude) = (each(KnownCurve.all), each(0.0, 0.001))
   var rng = random.new(1)
   swept = sweep(
@@ -168,7 +168,7 @@ test "an exact curve's slope is within a small error, whatever it does after it 
   for i, error in honest_errors(curves, value => value) { expect error <= 1e-3 / curves[i].width }
 }
 
-test "a rounded or noisy one's is within its error, if it's at least 100 times as high as that" {
+test "a curve's slope is within its error if it's at least 100 times as high as its blur" {
   curves = draw_curves(each(Shape.all), moves_again: each(false, true))
   (size, is_noisy): (Magnitude, Bool) = (each(1e-2, 3e-3, 1e-3, 1e-6), each(false, true))
   var rng = random.new(2)

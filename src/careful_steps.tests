@@ -45,7 +45,7 @@ fn expect_limits_kept(point: [F64], steps: List<F64>?, scheme: Scheme) {
   expect plan.estimate(point, _ => [0.0, 0.0], Options { steps: found.steps }) succeeds
 }
 
-test "it keeps its limits and signs at any point, and an ordinary estimate accepts its steps" (
+test "a careful estimate keeps its limits and signs, and an ordinary one accepts its steps" (
   point: [Number; 3],
   steps: [Number; 3]?,
   scheme: Scheme,
@@ -54,7 +54,7 @@ test "it keeps its limits and signs at any point, and an ordinary estimate accep
   expect_limits_kept(point.map(number => number.value()), given, scheme)
 }
 
-test "so it does with steps from a float's spacing to far over a fifth, and near overflow" {
+test "a careful estimate keeps its limits with tiny steps, huge steps and near overflow" {
   (step, scheme) = (each(2e-16, 7e-16, 1e-8, 0.1, 0.19, 50.0), each(Scheme.all))
   expect_limits_kept([1.0, -1.0, 0.0], [step, -step, each(step, -step)], scheme)
   expect_limits_kept([1.79e308, -1.79e308, 5e-324], none, scheme)

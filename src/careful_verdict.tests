@@ -16,7 +16,7 @@ test "the spot check takes the steps that were found" {
   expect found.steps[0] > 0.01 and 0.25 <= -last / found.steps[0] <= 1.0
 }
 
-test "it names just the outputs that lack an entry" (
+test "a careful estimate's check names just the outputs that lack an entry" (
   given: List<(Index, Index)>,
   missed: List<(Index, Index)>,
   scheme: Scheme,
@@ -27,7 +27,7 @@ test "it names just the outputs that lack an entry" (
   expect found.check == right_verdict(pattern, truth)
 }
 
-test "with an input left out it's incomplete, and its slopes and errors are withheld" {
+test "a careful estimate with an input left out is incomplete, and withholds slopes and errors" {
   plan = Plan.for_jacobian(Pattern.of_rows(2, [[0]]), each(Scheme.all))
   found = plan.careful_estimate([0.3, 0.7], huge_sum, Options { seed: each(0..20) })
   expect found.check == :incomplete([0])
@@ -42,7 +42,7 @@ test "an input that's left out of a huge output is noticed, wherever the point i
   expect plan.careful_estimate(point, x => [offset + x[0] + 2.0 * x[1]]).check == :incomplete([0])
 }
 
-test "a slope as large as its output's largest is missed at most 1 time in 20" {
+test "a careful check misses a slope as large as its output's largest at most 1 time in 20" {
   (scheme, size) = (each(Scheme.all), 10.0.powi(each(0..=12)))
   plan = each(Miss.all).plan(scheme)
   (offset, bend, noise, second) = each(

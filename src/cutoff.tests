@@ -146,7 +146,7 @@ test "a real slope that's cleared is still within its error" {
   expect 0.001 <= found.errors().get(0, 1) < 0.001001 and found.errors().get(0, 0) < 1e-9
 }
 
-test "so are 99 in 100 of a curved function's slopes, whatever the cutoff" {
+test "99 in 100 of a curved function's slopes are within their errors, whatever the cutoff" {
   (pattern, at_point) = (samples.scattered(300, 1), samples.random_point(300, 2))
   options = Options { cutoff: each(0.1, 1.0) }
   found = Plan.for_jacobian(pattern, each(Scheme.all))
@@ -226,7 +226,9 @@ test "an estimate is as it would be with no cutoff, but for its slight slopes" (
   expect_cleaned(found.unchecked_matrix, plain.unchecked_matrix, trial.kind, cutoff)
 }
 
-test "so is a careful one, and only a cleared slope's error grows" (trial: Trial) {
+test "a careful estimate is as with no cutoff, but for its slight slopes and their errors" (
+  trial: Trial,
+) {
   (plan, cutoff) = (trial.plan(), trial.cutoff())
   var plain_points = List<List<F64>>(), points = List<List<F64>>()
   plain = plan.careful_estimate(point, x => trial.call(x, edit plain_points))

@@ -56,7 +56,7 @@ test "rounding a nudged input doesn't spoil its slope" {
   expect one_by_one().estimate([1.1], x => [x[0]], Options { steps }).matrix().values == [1.0]
 }
 
-test "nor does rounding on the far side of a central difference" {
+test "rounding on the far side of a central difference doesn't spoil its slope" {
   // Floats are twice as far apart below -1 as above it.
   expect one_by_one(:central)
       .estimate([-1.0], x => [x[0]], Options { steps: [1e-15] })

@@ -19,11 +19,11 @@ test "99 in 100 of 3,000 switches' inputs are found, in 2,000 calls" {
   expect_most_found(point, 2, (x, at) => switched(x[at], x[at + 1], x[at + 2]))
 }
 
-test "so are those of 3,000 shortfalls" {
+test "99 in 100 of 3,000 shortfalls' demands are found, in 2,000 calls" {
   expect_most_found(List.filled(9000, 0.0), 3, (x, at) => shortfall(x[at], x[at + 1], x[at + 2]))
 }
 
-test "so are the heights of 3,000 narrow peaks" {
+test "99 in 100 of 3,000 narrow peaks' heights are found, in 2,000 calls" {
   point = List.filled_by(6000, i => 1.7e9 * F64(i % 2))
   expect_most_found(point, 2, (x, at) => peak(x[at], x[at + 1]))
 }

@@ -98,7 +98,7 @@ test "a small difference of large terms has their rounding, even if it doesn't s
   expect found.is_good_to((value - after).exp() + (before - value).exp(), 1e-6)
 }
 
-test "where such rounding is missed and widens the error, the slope is still the best one" {
+test "where inner rounding is missed and widens the error, the slope is still the best one" {
   start = 1.2369946406381471 + 0.7 * -0.5122136961909098
   found = finding_for(
     b => 0.7 * ((1.2369946406381471 + 0.7 * b).sin() - start.sin()),
@@ -109,7 +109,7 @@ test "where such rounding is missed and widens the error, the slope is still the
   expect found.slope.is_near(0.49 * start.cos(), min(found.error, 1e-9))
 }
 
-test "but a ripple isn't taken for rounding, even on a huge output" {
+test "a ripple isn't taken for rounding, even on a huge output" {
   (offset, scheme) = (each(0.0, 1e9), each(Scheme.all))
   for i in 0..200 {
     value = F64(i) / 199.0
@@ -145,7 +145,7 @@ test "a slope that never settles gets an error as large as itself, whatever is a
 }
 
 // Its gaps are as good as random, and its finest ripples can pass for rounding.
-test "so does one that swings for ever, nine times in ten" {
+test "a slope that swings for ever gets an error as large as itself, nine times in ten" {
   var caught = 0
   for scheme in Scheme.all {
     for value in [0.0, 1.0] {
@@ -172,7 +172,7 @@ test "a slope that settles before a kink or a jump nearby isn't taken for one th
   expect finding_for(a => a.sign() + a, -distance, scheme).is_good_to(1.0, 1e-5)
 }
 
-test "nor is one near an inflection, where the gaps dip" {
+test "a slope near an inflection, where the gaps dip, isn't taken for one that never settles" {
   var rng = random.new(1)
   for i in 0..500 {
     value = F64(i - 250) / 2500.0

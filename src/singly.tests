@@ -25,7 +25,7 @@ test "the input that a switch selects is found, at the threshold" {
   ]))
 }
 
-test "just short of the threshold, its estimate passes too" {
+test "just short of a switch's threshold, an estimate by the probed pattern passes" {
   estimate = probed_estimate([1.0, -1e-5, 1.0, 1.0, 1.0], x => [switched(x[0], x[1], x[4])])
   expect estimate.check == :passed and has_unit_slope(estimate, 0)
 }
@@ -44,7 +44,7 @@ test "the height of a narrow peak is found, though it's 0" {
   expect not is_fooled(probed_estimate([0.0, 1.7e9, 0.0, 0.0, 0.0], x => [peak(x[0], x[1]) + x[4]]))
 }
 
-test "with steps that suit the peak, its estimate passes too" {
+test "with steps that suit a narrow peak, an estimate by the probed pattern passes" {
   estimate = probed_estimate(
     [0.0, 1.7e9, 0.0, 0.0, 0.0],
     x => [peak(x[0], x[1]) + x[4]],

@@ -4,7 +4,7 @@ import ./pattern { Pattern }
 import ./plan { Options, Plan }
 import ./samples { Index, coupled_gradient, linear, random_point, waves }
 
-test "it names just the outputs that lack an entry" (
+test "the spot check names just the outputs that lack an entry" (
   given: List<(Index, Index)>,
   missed: List<(Index, Index)>,
   scheme: Scheme,
@@ -153,7 +153,7 @@ test "a complete pattern isn't blamed for any power of a weighted sum, however n
   expect found.check is :passed | :inconclusive(_)
 }
 
-test "nor is the Hessian of springs that are slack at rest, even if they only pull" {
+test "the Hessian of springs that are slack at rest isn't blamed, even if they only pull" {
   (scheme, least_stretch) = (each(Scheme.all), each(-1.0, 0.0))
   pattern = Pattern.of_rows(4000, List.filled_by(4000, i => [i, i ^ 1]))
   found = Plan.for_hessian(pattern, scheme).estimate(List.filled(4000, 0.5), x => {
@@ -197,7 +197,7 @@ test "declared noise is let off, even if it all goes into the slopes and leaves 
   expect found.check == :inconclusive(first_outputs(200))
 }
 
-test "so is noise at the point itself, which goes into every slope of a long row" {
+test "declared noise at the point is let off, though it goes into every slope of a long row" {
   // The check's calls happen to be off by as much as the first, so they show no bend.
   plan = Plan.for_jacobian(Pattern.of_rows(100, [List.filled_by(100, input => input)]))
   var calls = 0
@@ -314,7 +314,7 @@ test "a mismatch or an allowance that isn't a number counts against its output" 
   expect evidence.judge([1.0, 1.0, nan], [false; 3]) == :incomplete([0, 2])
 }
 
-test "it can't tell for an output that was off by much, though its usual allowance is narrow" {
+test "the check can't tell for an output that was off by much, though its allowance is narrow" {
   steps: List<F64> = [1.0, 1.0]
   plan = Plan.for_jacobian(Pattern.banded(2, 0, 0))
   slopes = plan.estimate([0.0, 0.0], x => copy x, Options { steps }).unchecked_matrix
@@ -360,11 +360,11 @@ test "a missed slope is noticed as often as README.md says" {
   expect Trial { scheme, missed: 1e-4 }.percent_noticed() == 0.0
 }
 
-test "so is one that cancels the known slope, and leaves the output nearly still" {
+test "a missed slope is noticed though it cancels the known one, and the output barely moves" {
   expect Trial { scheme: each(Scheme.all), missed: -1.0, curvature: 1.0 }.percent_noticed() >= 99.9
 }
 
-test "so is one along an input that's far smaller than the known one" {
+test "a missed slope is noticed along an input that's far smaller than the known one" {
   expect Trial { known_size: 1e4 }.percent_noticed() >= 95.0
   expect Trial { known_size: 1e2, missed: 1e-2 }.percent_noticed() >= 95.0
   expect Trial { scheme: :central, known_size: 1e6 }.percent_noticed() >= 95.0
@@ -376,7 +376,7 @@ test "curvature and declared noise hide only a slope that's faint beside them" {
   expect Trial { options: Options { noise: 1e-10 } }.percent_noticed() >= 90.0
 }
 
-test "each further direction notices more" {
+test "each further direction notices more missed slopes" {
   for (directions, least) in [(1, 70.0), (2, 90.0), (4, 99.0)] {
     expect Trial { directions, missed: 1e-3 }.percent_noticed() >= least
   }

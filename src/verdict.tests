@@ -112,13 +112,13 @@ test "a slope as large as its output's largest is missed at most 1 time in 20, w
   expect count_passes(blur, severity, miss, scheme, if is_negative { -1.0 } else { 1.0 }) <= 20
 }
 
-test "nor does it pass more often where the check's own numbers run out of digits" {
+test "a large slope is missed at most 1 time in 20 where the check's numbers run out of digits" {
   (miss, scheme) = (each(Miss.all), each(Scheme.all))
   (blur, severity) = each((Blur.small_step, 52), (Blur.underflow, 26), (Blur.underflow, 34))
   expect count_passes(blur, severity, miss, scheme, 1.0) <= 20
 }
 
-test "or at any tolerance, though that's where the margin is thinnest" {
+test "a large slope is missed at most 1 time in 20 at any tolerance, where the margin is thinnest" {
   plan = without_second_input(each(Scheme.all))
   tolerance = 0.005 * F64(each(1..=20))
   checks = List.filled_by(
@@ -165,7 +165,7 @@ test "an output with no entries is inconclusive if it moved, even just behind th
   expect found.check == :inconclusive([1])
 }
 
-test "so is one that moved by the same amount on both sides, which leaves no mismatch" {
+test "an output with no entries is inconclusive if it moved alike on both sides, with no mismatch" {
   plan = Plan.for_jacobian(Pattern.of_rows(1, [[]]), :central)
   expect plan.estimate([0.0], x => [x[0].abs()]).check == :inconclusive([0])
 }
@@ -180,7 +180,7 @@ test "an ordinary function of ten thousand inputs passes" {
 }
 
 // Among so many outputs, a few happen to barely move along any of the check's directions.
-test "so does one whose slopes add up to 0, whatever the seed" {
+test "a function of ten thousand inputs whose slopes add up to 0 passes, whatever the seed" {
   plan = plan_for(each(Kind.all), Pattern.banded(10_000, 1, 1), each(Scheme.all))
   point = List.filled_by(10_000, i => F64(i).sin())
   for seed in 0..30 {
@@ -188,7 +188,7 @@ test "so does one whose slopes add up to 0, whatever the seed" {
   }
 }
 
-test "but slopes that are all curvature never pass, even where they happen to cancel" {
+test "slopes that are all curvature never pass, even where they happen to cancel" {
   plan = Plan.for_jacobian(Pattern.of_rows(2, [[0, 1]]), each(Scheme.all))
   power = each(2..=5)
   for seed in 0..1000 {
