@@ -1,6 +1,6 @@
 // Tests what probing and mending do by any method. Each method's own tests are beside its file.
 import ./grouping { Kind }
-import ./helpers { counted, plan_for, scouting_calls }
+import ./helpers { Diverged, counted, plan_for, scouting_calls }
 import ./samples { Index, linear, random_point, waves }
 
 test "probing finds just the true pattern" (pairs: List<(Index, Index)>, seed: u8) {
@@ -87,6 +87,18 @@ test "completing leaves the other outputs alone" {
   expect found == Pattern.of_rows(3, [[0], [0, 1, 2], [2]])
 }
 
+test "mending takes its outputs in any order, and with repeats" {
+  size = each(3, 20)
+  found = complete_pattern(
+    Pattern.of_rows(size, [[0], [1], [2]]),
+    [2, 0, 2],
+    List.filled(size, 1.0),
+    x => [x[0] + x[1], x[1] + x[2], x[2] + x[0]],
+  )
+
+  expect found == Pattern.of_rows(size, [[0, 1], [1], [0, 2]])
+}
+
 test "completing doesn't pay for an output that it wasn't asked about" {
   truth = samples.arrowhead(256)
   guess = Pattern.new(256, 256, truth.entries.filter(entry => entry.output != 3))
@@ -138,6 +150,51 @@ test "an output that isn't finite ends the probing, whichever call returns it" {
       [x[0], if calls == bad_call { F64.nan() } else { 0.0 }]
     }) fails :output_not_finite(1)
   }
+}
+
+// Probes a function of one output, or mends that output from no entries.
+fn probe_one_output<E>(point: [F64], is_mending: Bool, f: fn([F64]) -> List<F64> fails E) -> Pattern
+    fails E | Problem {
+  if is_mending {
+    return complete_pattern(Pattern.new(1, point.size, []), [0], point, f)
+  }
+
+  discover_pattern(point, f)
+}
+
+test "the function's own failure ends probing or mending at once, whichever call fails" {
+  (point, is_mending) = (List.filled(each(5, 17), 1.0), each(false, true))
+  var total = 0
+  _ = probe_one_output(point, is_mending, x => counted(edit total, [x[0]]))
+
+  for bad_call in 1..=total {
+    var calls = 0
+    expect probe_one_output(point, is_mending, x => {
+      calls += 1
+      if calls == bad_call { fail Diverged {} }
+      [x[0]]
+    }) fails Diverged {}
+
+    expect calls == bad_call
+  }
+}
+
+test "an extra output ends the probing at once, whichever call but the first returns it" {
+  point = List.filled(each(5, 17), 1.0)
+  var total = 0
+  _ = discover_pattern(point, x => counted(edit total, [x[0]]))
+
+  for bad_call in 2..=total {
+    var calls = 0
+    expect discover_pattern(point, x => {
+      calls += 1
+      List.filled(if calls == bad_call { 2 } else { 1 }, x[0])
+    }) fails :wrong_output_count(1, 2)
+
+    expect calls == bad_call
+  }
+
+  expect "{Problem.wrong_output_count(1, 2)}" == "expected 1 outputs, but the function returned 2"
 }
 
 // Returns the points that probing tries, for a function whose slopes hide one another.

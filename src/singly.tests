@@ -1,6 +1,14 @@
 // Tests the probing of up to 16 inputs. A few known functions come first, and then random ones.
+import ./helpers { counted }
 import ./plan { Estimate, Options, Plan }
 import ./samples { peak, shortfall, switched }
+
+test "probing finds just a diagonal, in 55 calls for five inputs and 341 for 16" {
+  (size, expected_calls) = each((5, 55), (16, 341))
+  var calls = 0
+  found = discover_pattern(List.filled(size, 1.0), x => counted(edit calls, x))
+  expect found == Pattern.banded(size, 0, 0) and calls == expected_calls
+}
 
 // Expects both probing and mending to find input 0, and returns an estimate by the probed pattern.
 fn probed_estimate(point: [F64], f: fn([F64]) -> List<F64>, steps: List<F64>? = none) -> Estimate {
