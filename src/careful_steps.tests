@@ -1,5 +1,5 @@
 // Tests how far a careful estimate moves each input, and the steps that it returns.
-import ./helpers { expect_good_to, one_by_one }
+import ./helpers { expect_good_to, one_by_one, one_output }
 import ./pattern { Pattern }
 import ./plan { Options, Plan }
 import ./problem { Problem }
@@ -105,4 +105,41 @@ test "a negative step keeps an input under its bound, and comes back negative" {
 
   expect_good_to(found, [-1.0 / (1.0 - 0.999)], 1e-5)
   expect found.steps[0] < 0.0
+}
+
+test "a huge negative step is cut down to a fifth, and keeps its sign" {
+  found = one_by_one()
+    .careful_estimate(
+      [1.0],
+      x => {
+        expect 0.8 <= x[0] <= 1.0
+        [x[0].exp()]
+      },
+      Options { steps: [-1e300] },
+    )
+
+  expect found.check == :passed and found.steps[0] < 0.0
+  expect (found.matrix().get(0, 0) - 1.0.exp()).abs() <= found.errors().get(0, 0) < 1e-6
+}
+
+test "a step that would overflow its input is refused before any call, and not cut down" {
+  options = Options { steps: [-F64.max_value()] }
+  expect one_by_one().careful_estimate([1.0], _ => panic("it was called"), options) fails :bad_step(
+    0
+  )
+  expect "{Problem.bad_step(0)}" == "the step for input 0 doesn't move it to another finite number"
+}
+
+fn log_of_rest(x: [F64]) -> List<F64> { [F64(F32((1.0 - x.sum()).ln()))] }
+
+// Each step stays in the domain by itself, but the spot check takes them all at once.
+test "the steps that are found can take the spot check out of the domain, unless they're limited" {
+  (plan, point) = (one_output(200, :central), List.filled(200, 0.0045))
+  expect plan.careful_estimate(point, log_of_rest) fails :output_not_finite(0)
+  expect "{Problem.output_not_finite(0)}" == "output 0 isn't finite at or near the point"
+
+  found = plan.careful_estimate(point, log_of_rest, Options { steps: List.filled(200, 1e-4) })
+  for input in 0..200 {
+    expect (found.matrix().get(0, input) + 10.0).abs() <= found.errors().get(0, input) <= 0.1
+  }
 }

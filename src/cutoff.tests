@@ -40,6 +40,23 @@ test "a slope is only compared with its own output's" {
   expect found.check == :passed
 }
 
+// The inputs are a pressure in pascals and a volume in cubic meters.
+fn gas_law(x: [F64]) -> List<F64> {
+  (p, v) = (x[0], x[1])
+  [p * v - 2494.0, v - 0.02 - 5e-7 * p * v]
+}
+
+test "the cutoff can make a matrix singular if its inputs' units differ" {
+  plan = Plan.for_jacobian(Pattern.banded(2, 1, 1))
+  plain = plan.estimate([1e5, 0.02], gas_law)
+  slopes = plain.matrix().values
+  for at, truth in [0.02, 1e5, -1e-8, 0.95] { expect slopes[at].is_near(truth, 1e-5 * truth.abs()) }
+
+  found = plan.estimate([1e5, 0.02], gas_law, Options { cutoff: 1e-6 })
+  expect are_same(found.matrix().values, [0.0, slopes[1], 0.0, slopes[3]])
+  expect plain.check == :passed and found.check == :passed
+}
+
 test "a tie is kept, and a negative slope is cleared with no minus sign" {
   options = Options { steps: List.filled(3, exact_step), cutoff: 0.25 }
   found = one_output(3).estimate([0.0, 0.0, 0.0], x => [-4.0 * x[0] + x[1] - 0.5 * x[2]], options)

@@ -1,5 +1,5 @@
 import ./grouping { Kind }
-import ./helpers { counted, plan_for, right_verdict }
+import ./helpers { counted, one_output, plan_for, right_verdict }
 import ./pattern { Pattern }
 import ./plan { Options, Plan }
 import ./samples { Index, coupled_gradient, linear, random_point, waves }
@@ -128,6 +128,15 @@ test "squared differences aren't blamed at a point where the inputs are all equa
     x => List.filled_by(1000, i => (x[i] - x[max(i - 1, 0)]).powi(2)),
   )
   expect found.check == :inconclusive(first_outputs(1000))
+}
+
+test "inner rounding raises a known false alarm, and the unchecked matrix still has the slopes" {
+  found = one_output(2, :central).estimate([30.0, 1.0], x => [x[1] * (1.0 + (-x[0]).exp()).ln()])
+  expect found.check == :incomplete([0])
+  expect found.matrix() fails :incomplete_pattern([0])
+  for input in 0..2 {
+    expect found.unchecked_matrix.get(0, input).is_near(0.0, 1e-12)
+  }
 }
 
 type Power = Int where 2 <= it <= 6
