@@ -19,8 +19,7 @@ fn probe_blocks<E>(
 ) -> Pattern fails E | Problem {
   for at, site in sites {
     size_before = known.entries.size
-    responses = search_blocks(f, site, known, outputs, noise)
-    known = Pattern.new(known.output_count, known.input_count, known.entries + responses)
+    known = known.with_entries(search_blocks(f, site, known, outputs, noise))
     if at == 1 and known.entries.size == size_before { break }
   }
 

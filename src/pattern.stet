@@ -160,6 +160,25 @@ pub fn Pattern.columns(self) -> List<List<Int>> {
   columns
 }
 
+// Returns the pattern with more entries, which are in any order and may be there already.
+internal fn Pattern.with_entries(self, more: [Entry]) -> Pattern fails Problem {
+  claim fails == any entry in more {
+    not (0 <= entry.output < @output_count and 0 <= entry.input < @input_count)
+  }
+
+  claim if succeeds {
+    result.output_count == @output_count and result.input_count == @input_count
+  }
+
+  claim if succeeds {
+    every entry: Entry {
+      result.entries.has(entry) == (@entries.has(entry) or more.has(entry))
+    }
+  }
+
+  Pattern.new(@output_count, @input_count, @entries + more)
+}
+
 // Returns the entries that are in either pattern.
 pub fn Pattern.union(self, other: Pattern) -> Pattern fails Problem {
   claim fails == (@output_count != other.output_count or @input_count != other.input_count)
@@ -177,7 +196,7 @@ pub fn Pattern.union(self, other: Pattern) -> Pattern fails Problem {
     fail Problem.shapes_differ
   }
 
-  Pattern.new(@output_count, @input_count, @entries + other.entries)
+  @with_entries(other.entries)
 }
 
 // Returns the pattern with each entry's mirror image added.
@@ -194,5 +213,5 @@ pub fn Pattern.symmetric(self) -> Pattern fails Problem {
   }
 
   if @output_count != @input_count { fail Problem.not_square }
-  Pattern.new(@output_count, @input_count, @entries + @entries.map(entry => entry.flipped()))
+  @with_entries(@entries.map(entry => entry.flipped()))
 }

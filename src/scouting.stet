@@ -48,7 +48,7 @@ fn scout<E>(
           options.noise,
         )
 
-        known = Pattern.new(known.output_count, known.input_count, known.entries + responses)
+        known = known.with_entries(responses)
         last_lacking = lacking
         quiet = 0
       }

@@ -20,20 +20,20 @@ fn probe_singly<E>(
   short = Site { ..whole, steps: whole.steps.map(step => share * step) }
   alone = search_singly(f, whole, inputs, count, outputs, noise)
     + search_singly(f, short, inputs, count, outputs, noise)
-  var entries = known.entries + alone + search_singly(f, nearby, inputs, count, outputs, noise)
-  found = Pattern.new(count, known.input_count, entries)
+  found = known.with_entries(alone + search_singly(f, nearby, inputs, count, outputs, noise))
 
   // An estimate nudges an input along with those that its outputs lack. So they need any that would
   // hide its slope, as b does a's in max(a - b, 0), and as b and c do together in a switch on both.
+  var hiders = List<Entry>()
   for input in inputs {
     moved = alone.filter(entry => entry.input == input).map(entry => entry.output)
     lacking = inputs.filter(other => moved.any(output => not found.has(output, other)))
     others = inputs.filter(other => other != input)
-    entries.append(search_singly(f, whole.after([input]), lacking, count, moved, noise))
-    entries.append(search_singly(f, whole.after(others), [input], count, outputs, noise))
+    hiders.append(search_singly(f, whole.after([input]), lacking, count, moved, noise))
+    hiders.append(search_singly(f, whole.after(others), [input], count, outputs, noise))
   }
 
-  Pattern.new(count, known.input_count, entries)
+  found.with_entries(hiders)
 }
 
 // Returns which of the inputs each output responds to, when they're nudged one at a time.
