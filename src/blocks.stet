@@ -7,35 +7,37 @@ part of discovery
 // Splitting in 4 takes as few calls as halving does on a band, and fewer on a dense output.
 const parts_per_block = 4
 
-// Adds what the outputs respond to at each site in turn. It stops at the second if that adds
-// nothing. Otherwise searches of this function miss entries, and one that adds none may just be
-// unlucky.
-fn probe_blocks<E>(
+// Adds what the outputs respond to nearby, and then at the point. If that second search adds
+// anything, then searches of this function miss entries, and one that adds none may just be
+// unlucky. So it goes on through all the retries.
+fn Probe.run_by_blocks<E>(
+  self,
   f: fn([F64]) -> List<F64> fails E,
-  sites: [Site],
-  take known: Pattern,
+  known: Pattern,
   outputs: [Int],
-  noise: Magnitude,
 ) -> Pattern fails E | Problem {
-  for at, site in sites {
-    size_before = known.entries.size
-    known = known.with_entries(search_blocks(f, site, known, outputs, noise))
-    if at == 1 and known.entries.size == size_before { break }
+  var found = known.with_entries(@search_blocks(f, @sites.nearby, known, outputs))
+  first_size = found.entries.size
+  found = found.with_entries(@search_blocks(f, @sites.at_point, found, outputs))
+  if found.entries.size == first_size { return found }
+
+  for site in @sites.retries {
+    found = found.with_entries(@search_blocks(f, site, found, outputs))
   }
 
-  known
+  found
 }
 
 // Returns what the outputs respond to at one site.
-fn search_blocks<E>(
+fn Probe.search_blocks<E>(
+  self,
   f: fn([F64]) -> List<F64> fails E,
   site: Site,
   known: Pattern,
   outputs: [Int],
-  noise: Magnitude,
 ) -> List<Entry> fails E | Problem {
   Site { point, steps } = site
-  unmoved = evaluate(f, point, known.output_count)
+  unmoved = evaluate(f, point, @output_count)
 
   var width = parts_per_block
   while width < point.size { width *= parts_per_block }
@@ -55,7 +57,7 @@ fn search_blocks<E>(
     for group, entries in tested {
       moved = evaluate(f, nudged(point, inputs[group], steps, 1.0), unmoved.size)
       responses.append(
-        entries.filter(entry => differ(moved[entry.output], unmoved[entry.output], noise))
+        entries.filter(entry => differ(moved[entry.output], unmoved[entry.output], @noise))
       )
     }
   }

@@ -18,7 +18,7 @@ const few_inputs = 16
 
 // A search misses two effects that cancel to within an output's noise or rounding, which is one
 // pair in twenty if that's a hundredth of each. So a function may be searched this many more times.
-const retries = 4
+const retry_count = 4
 
 pub data ProbeOptions {
   // How far to nudge each input. A negative step nudges it downward.
@@ -36,6 +36,22 @@ fn Site.after(self, inputs: [Int]) -> Site {
   Site { point: nudged(@point, inputs, @steps, 1.0), steps: @steps }
 }
 
+// Everywhere that a search may start from. The random steps are shares of the whole ones.
+data Sites {
+  // The point itself, with each input's whole step.
+  whole: Site,
+  // A random point close by, with random steps. It shows a slope that just happens to be 0 at the
+  // point, as that of a * b is at 0.
+  nearby: Site,
+  // The point itself, with random steps. It shows a branch that the point nearby didn't take.
+  at_point: Site,
+  // The same again with other random steps, in case those searches were unlucky.
+  retries: List<Site>,
+}
+
+// What stays the same while one function is probed. The function itself can't be stored.
+type Probe { sites: Sites, output_count: Size, noise: Magnitude, seed: Int }
+
 // Returns the entries that show at x or close to it.
 pub fn discover_pattern<E>(
   x: [F64],
@@ -50,12 +66,9 @@ pub fn discover_pattern<E>(
     }
   }
 
-  whole = Site { point: x, steps: choose_steps(x, options.steps, relative_step) }
-  sites = choose_sites(whole, options.seed)
-  first = evaluate(f, x, none)
-  check_repeatable(f, x, first, options.noise)
-  outputs = List.filled_by(first.size, output => output)
-  probe(f, whole, sites, Pattern.new(first.size, x.size, []), outputs, options)
+  probe = Probe.start(f, x, none, options)
+  outputs = List.filled_by(probe.output_count, output => output)
+  probe.run(f, probe.blank_pattern(), outputs)
 }
 
 // Probes just the given outputs, and returns the pattern with what they were missing.
@@ -80,18 +93,13 @@ pub fn complete_pattern<E>(
     fail Problem.no_such_output(output)
   }
 
-  whole = Site { point: x, steps: choose_steps(x, options.steps, relative_step) }
-  sites = choose_sites(whole, options.seed)
-  check_repeatable(f, x, evaluate(f, x, pattern.output_count), options.noise)
+  probe = Probe.start(f, x, pattern.output_count, options)
 
   // The other outputs' entries are left out, since keeping their inputs apart would cost calls.
   wanted = Set.of(outputs)
-  known = Pattern.new(
-    pattern.output_count,
-    x.size,
-    pattern.entries.filter(entry => wanted.has(entry.output)),
-  )
-  pattern.union(probe(f, whole, sites, known, outputs, options))
+  known =
+    probe.blank_pattern().with_entries(pattern.entries.filter(entry => wanted.has(entry.output)))
+  pattern.union(probe.run(f, known, outputs))
 }
 
 // The output has an entry for each input, unless nudging that alone from x, by its whole step,
@@ -137,28 +145,34 @@ spec fn is_nudged_alone(point: [F64], x: [F64], nudged_input: Int, steps: [F64])
   }
 }
 
-// An output that varies by itself would seem to depend on every input.
-fn check_repeatable<E>(f: fn([F64]) -> List<F64> fails E, x: [F64], first: [F64], noise: Magnitude)
-    fails E | Problem {
+// Chooses the sites, and then calls f twice at x. The number of outputs is none if it isn't known.
+fn Probe.start<E>(
+  f: fn([F64]) -> List<F64> fails E,
+  x: [F64],
+  output_count: Size?,
+  options: ProbeOptions,
+) -> Probe fails E | Problem {
+  sites = choose_sites(x, options)
+  first = evaluate(f, x, output_count)
+
+  // An output that varies by itself would seem to depend on every input.
   for output, second in evaluate(f, x, first.size) {
-    if differ(first[output], second, noise) { fail Problem.not_repeatable(output) }
+    if differ(first[output], second, options.noise) { fail Problem.not_repeatable(output) }
   }
+
+  Probe { sites, output_count: first.size, noise: options.noise, seed: options.seed }
 }
 
-fn differ(a: F64, b: F64, noise: Magnitude) -> Bool { not ((a - b).abs() <= 2.0 * noise) }
-
-// A random point nearby shows a slope that just happens to be 0 at x, as that of a * b is at 0.
-// Then x itself shows a branch that the other point didn't take.
-//
 // A share of a step can be bad though the step isn't, so they're all chosen before f is called.
-fn choose_sites(whole: Site, seed: Int) -> List<Site> fails Problem {
-  Site { point: x, steps } = whole
-  var rng = random.new(seed)
+fn choose_sites(x: [F64], options: ProbeOptions) -> Sites fails Problem {
+  steps = choose_steps(x, options.steps, relative_step)
+  var rng = random.new(options.seed)
   offsets = random_shares(steps, edit rng)
-  nearby = List.filled_by(x.size, input => x[input] + offsets[input])
-  var sites: List<Site> = [site_at(nearby, steps, edit rng), site_at(x, steps, edit rng)]
-  for _ in 0..retries { sites.push(site_at(x, steps, edit rng)) }
-  sites
+  nearby = site_at(List.filled_by(x.size, input => x[input] + offsets[input]), steps, edit rng)
+  at_point = site_at(x, steps, edit rng)
+  var retries = List<Site>()
+  for _ in 0..retry_count { retries.push(site_at(x, steps, edit rng)) }
+  Sites { whole: Site { point: x, steps }, nearby, at_point, retries }
 }
 
 // The steps are random so that two inputs' effects don't cancel, as those of a - b would.
@@ -166,22 +180,26 @@ fn site_at(point: [F64], whole_steps: [F64], edit rng: random.Rng) -> Site fails
   Site { point, steps: choose_steps(point, random_shares(whole_steps, edit rng), relative_step) }
 }
 
-// Adds what the outputs respond to. `whole` has the point itself, and each input's whole step.
-fn probe<E>(
-  f: fn([F64]) -> List<F64> fails E,
-  whole: Site,
-  sites: [Site],
-  known: Pattern,
-  outputs: [Int],
-  options: ProbeOptions,
-) -> Pattern fails E | Problem {
-  claim if succeeds and whole.point.size <= 16 {
-    covers_site(result, outputs, whole, options.noise)
+// Returns the known entries, and what the outputs respond to.
+fn Probe.run<E>(self, f: fn([F64]) -> List<F64> fails E, known: Pattern, outputs: [Int]) -> Pattern
+    fails E | Problem {
+  claim if succeeds and @sites.whole.point.size <= 16 {
+    covers_site(result, outputs, @sites.whole, @noise)
   }
 
-  if whole.point.size <= few_inputs {
-    return probe_singly(f, whole, sites[0], known, outputs, options.noise)
-  }
-
-  scout(f, whole, probe_blocks(f, sites, known, outputs, options.noise), outputs, options)
+  if @input_count() <= few_inputs { return @run_singly(f, known, outputs) }
+  @scout(f, @run_by_blocks(f, known, outputs), outputs)
 }
+
+fn Probe.input_count(self) -> Size { @sites.whole.point.size }
+
+fn Probe.blank_pattern(self) -> Pattern fails Problem {
+  Pattern.new(@output_count, @input_count(), [])
+}
+
+// Returns those of the outputs that moved between two calls, by more than the noise explains.
+fn Probe.movers(self, outputs: [Int], unmoved: [F64], moved: [F64]) -> List<Int> {
+  outputs.filter(output => differ(moved[output], unmoved[output], @noise))
+}
+
+fn differ(a: F64, b: F64, noise: Magnitude) -> Bool { not ((a - b).abs() <= 2.0 * noise) }

@@ -10,18 +10,18 @@ const quiet_rounds = 128
 // A function with thousands of hidden slopes would take far longer to go quiet.
 const most_scouting_calls = 1600
 
-// Adds what the outputs respond to. `whole` has the point itself, and each input's whole step.
-fn scout<E>(
+// Adds what the outputs respond to.
+fn Probe.scout<E>(
+  self,
   f: fn([F64]) -> List<F64> fails E,
-  whole: Site,
   take known: Pattern,
   outputs: [Int],
-  options: ProbeOptions,
 ) -> Pattern fails E | Problem {
   if outputs.is_empty() { return known }
 
-  at_point = evaluate(f, whole.point, known.output_count)
-  var rng = random.new(options.seed), calls = 1, quiet = 0, last_lacking = copy outputs
+  whole = @sites.whole
+  at_point = evaluate(f, whole.point, @output_count)
+  var rng = random.new(@seed), calls = 1, quiet = 0, last_lacking = copy outputs
   while quiet < quiet_rounds and calls < most_scouting_calls {
     quiet += 1
 
@@ -31,21 +31,18 @@ fn scout<E>(
     var site = whole, unmoved = at_point
     for inputs in choose_quarters(known, favored, edit rng) {
       next = site.after(inputs)
-      moved = evaluate(f, next.point, known.output_count)
+      moved = evaluate(f, next.point, @output_count)
       calls += 1
-      movers = outputs.filter(output => differ(moved[output], unmoved[output], options.noise))
-      lacking = without_entries(movers, known, inputs)
+      lacking = without_entries(@movers(outputs, unmoved, moved), known, inputs)
       if not lacking.is_empty() {
-        blank = Pattern.new(known.output_count, known.input_count, [])
-        responses = search_blocks(
+        responses = @search_blocks(
           point => {
             calls += 1
             f(point)
           },
           site.only(inputs),
-          blank,
+          @blank_pattern(),
           lacking,
-          options.noise,
         )
 
         known = known.with_entries(responses)
