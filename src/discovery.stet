@@ -188,7 +188,7 @@ fn Probe.run<E>(self, f: fn([F64]) -> List<F64> fails E, known: Pattern, outputs
   }
 
   if @input_count() <= few_inputs { return @run_singly(f, known, outputs) }
-  @scout(f, @run_by_blocks(f, known, outputs), outputs)
+  @run_scouting(f, @run_by_blocks(f, known, outputs), outputs)
 }
 
 fn Probe.input_count(self) -> Size { @sites.whole.point.size }

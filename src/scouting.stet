@@ -5,13 +5,29 @@
 part of discovery
 
 // Scouting stops after this many rounds in a row in which the entries explain every move.
-const quiet_rounds = 128
+const most_quiet_rounds = 128
 
 // A function with thousands of hidden slopes would take far longer to go quiet.
 const most_scouting_calls = 1600
 
+// Which outputs a round draws its favored one from. An output that lacked one entry is the
+// likeliest to lack another, so those get every other turn.
+type Turn = any_output | last_lacking
+
+type Scout {
+  probe: read Probe,
+  outputs: [Int],
+  // What the function returned at the point itself.
+  at_point: List<F64>,
+  known: Pattern,
+  // The outputs that were last seen to lack an entry. At first, any might.
+  last_lacking: List<Int>,
+  rng: random.Rng,
+  calls: Int,
+}
+
 // Adds what the outputs respond to.
-fn Probe.scout<E>(
+fn Probe.run_scouting<E>(
   self,
   f: fn([F64]) -> List<F64> fails E,
   take known: Pattern,
@@ -19,43 +35,66 @@ fn Probe.scout<E>(
 ) -> Pattern fails E | Problem {
   if outputs.is_empty() { return known }
 
-  whole = @sites.whole
-  at_point = evaluate(f, whole.point, @output_count)
-  var rng = random.new(@seed), calls = 1, quiet = 0, last_lacking = copy outputs
-  while quiet < quiet_rounds and calls < most_scouting_calls {
-    quiet += 1
-
-    // An output that lacked one entry is the likeliest to lack another, so it gets half the turns.
-    candidates = if quiet % 2 == 0 { last_lacking[..] } else { outputs }
-    favored = candidates[rng.below(candidates.size)]
-    var site = whole, unmoved = at_point
-    for inputs in choose_quarters(known, favored, edit rng) {
-      next = site.after(inputs)
-      moved = evaluate(f, next.point, @output_count)
-      calls += 1
-      lacking = without_entries(@movers(outputs, unmoved, moved), known, inputs)
-      if not lacking.is_empty() {
-        responses = @search_blocks(
-          point => {
-            calls += 1
-            f(point)
-          },
-          site.only(inputs),
-          @blank_pattern(),
-          lacking,
-        )
-
-        known = known.with_entries(responses)
-        last_lacking = lacking
-        quiet = 0
-      }
-
-      site = next
-      unmoved = moved
-    }
+  var scout = Scout {
+    probe: self,
+    outputs,
+    at_point: evaluate(f, @sites.whole.point, @output_count),
+    known,
+    last_lacking: outputs,
+    rng: random.new(@seed),
+    calls: 1,
   }
 
-  known
+  var quiet_rounds = 0, turn = Turn.any_output
+  while quiet_rounds < most_quiet_rounds and scout.calls < most_scouting_calls {
+    was_quiet = scout.run_round(f, turn)
+    quiet_rounds = if was_quiet { quiet_rounds + 1 } else { 0 }
+    turn = if was_quiet and turn is :any_output { :last_lacking } else { :any_output }
+  }
+
+  scout.known
+}
+
+// Nudges two quarters of the inputs. Returns true if the known entries explained every move.
+fn Scout.run_round<E>(edit self, f: fn([F64]) -> List<F64> fails E, turn: Turn) -> Bool
+    fails E | Problem {
+  favored = @choose_favored(turn)
+  var site = @probe.sites.whole, unmoved = @at_point, is_quiet = true
+  for inputs in choose_quarters(@known, favored, edit @rng) {
+    next = site.after(inputs)
+    moved = evaluate(f, next.point, @probe.output_count)
+    @calls += 1
+    lacking = without_entries(@probe.movers(@outputs, unmoved, moved), @known, inputs)
+    if not lacking.is_empty() {
+      @find_entries(f, site.only(inputs), lacking)
+      is_quiet = false
+    }
+
+    site = next
+    unmoved = moved
+  }
+
+  is_quiet
+}
+
+// Draws the output whose known inputs a round's second quarter leaves out.
+fn Scout.choose_favored(edit self, turn: Turn) -> Int {
+  match turn {
+    :any_output => @outputs[@rng.below(@outputs.size)]
+    :last_lacking => @last_lacking[@rng.below(@last_lacking.size)]
+  }
+}
+
+// Searches the inputs that a site moves, for the entries that some outputs lack.
+fn Scout.find_entries<E>(edit self, f: fn([F64]) -> List<F64> fails E, site: Site, lacking: [Int])
+    fails E | Problem {
+  responses = @probe.search_blocks(point => {
+    @calls += 1
+    f(point)
+  }, site, @probe.blank_pattern(), lacking)
+
+  @known = @known.with_entries(responses)
+  @last_lacking = lacking
 }
 
 // Returns two random quarters of the inputs. The second is nudged on top of the first, to show the
