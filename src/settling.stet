@@ -2,6 +2,8 @@
 //
 // A large step's slope is spoiled by curvature, which shows as a gap between it and its neighbors'.
 // A small step's is spoiled by its outputs' noise, divided by the step. The best is in between.
+part leaps
+
 import ./bounds { Bounds, Reading }
 import ./sampling { Magnitude, Scheme }
 import ./trial { Trial, noise_levels, noise_trial_count }
@@ -93,48 +95,26 @@ pub fn Finding.error_of(self, given: F64) -> Magnitude {
 // Returns the error of each trial but the first and the last. A gap is between one trial's slope
 // and the next, and a blur is how far noise may have moved a slope.
 fn judge(trials: [Trial], gaps: [F64], blurs: [F64], scheme: Scheme) -> List<Magnitude> {
-  var errors = List<Magnitude>()
-  top_step = trials[trials.size - 1].step
-
-  // Steps that leap over a sharp bend may agree with each other, and all be wrong. So a gap that
-  // noise doesn't explain counts against every larger step.
-  var unexplained = 0.0, slopes = Bounds.new(), bows = Bounds.new()
+  var errors = List<Magnitude>(), leaps = Leaps.new(trials, gaps, blurs, scheme)
   for at in 1..trials.size - 1 {
-    Trial { slope, step, .. } = trials[at]
-    if gaps[at - 1] > noise_margin * blurs[at - 1] { unexplained = max(unexplained, gaps[at - 1]) }
-
-    // A curve that levels off loses its slope a little at each step, so steps that aren't neighbors
-    // are compared too. That's keener to see rounding that wasn't measured, so it leaves out the
-    // smallest steps, which can't show a bend, and the last few digits of the output's whole move.
-    if at >= noise_trial_count(scheme) {
-      lost_digits = least_relative_error * slope.abs() * (top_step / step)
-      leeway = noise_margin * blurs[at] + lost_digits
-      unexplained = max(unexplained, slopes.add(Reading { value: slope, leeway }))
-      if scheme is :central {
-        unexplained = max(unexplained, bows.add(bow(trials[at], trials[0], leeway)))
-      }
-    }
-
-    // Curvature's effect grows as a power of the step, so each gap says how large it is here.
-    below = gaps[at - 1] / (1.0 - (trials[at - 1].step / step).powi(scheme.order))
-    above = gaps[at] / ((trials[at + 1].step / step).powi(scheme.order) - 1.0)
+    leaps.note(at)
 
     // It's a sum, so that the step with the least curvature still wins under a large gap.
-    curvature = max(below, above) + unexplained
-    floor = least_relative_error * slope.abs()
+    curvature = curvature_at(at, trials, gaps, scheme) + leaps.widest_gap
+    floor = least_relative_error * trials[at].slope.abs()
     errors.push(saturated(curvature_margin * curvature + noise_margin * blurs[at] + floor))
   }
 
   errors
 }
 
-// Reads half the second derivative from a central trial. Near a peak the two sides' slopes cancel,
-// so only this shows that a step has leapt over it. The smallest trial stands in for the point, and
-// doubles the noise.
-fn bow(trial: Trial, smallest: Trial, slope_leeway: F64) -> Reading {
-  rise = ((trial.ahead - smallest.ahead) + (trial.behind - smallest.behind)) / 2.0
-  step = trial.step
-  Reading { value: rise / step / step, leeway: 2.0 * slope_leeway / step, to_slope: step }
+// Returns how far curvature has moved a trial's slope. That grows as a power of the step, so the
+// gap to each neighbor says how large it is here.
+fn curvature_at(at: Int, trials: [Trial], gaps: [F64], scheme: Scheme) -> F64 {
+  step = trials[at].step
+  below = gaps[at - 1] / (1.0 - (trials[at - 1].step / step).powi(scheme.order))
+  above = gaps[at] / ((trials[at + 1].step / step).powi(scheme.order) - 1.0)
+  max(below, above)
 }
 
 // Says whether the slope still drifts at the smallest steps that noise doesn't swamp.

@@ -28,8 +28,8 @@ pub fn noise_trial_count(scheme: Scheme) -> Size { calls_for_noise / scheme.call
 
 fn Trial.size(self) -> F64 { max(@ahead.abs(), @behind.abs()) }
 
-// Returns how far each trial's outputs may be from the truth. That's what was declared, or else
-// what the trials show.
+// Returns how far each trial's outputs may be from the truth. That's the larger of two things: the
+// declared noise plus that trial's rounding, and the noise that the trials show.
 pub fn noise_levels(trials: [Trial], scheme: Scheme, declared: Magnitude) -> List<F64> {
   roundings = last_places(trials)
   seen = max(smallest_jump(trials, scheme), scatter(trials, roundings, scheme))
