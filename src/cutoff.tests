@@ -199,7 +199,8 @@ type Factor = Int where -2 <= it <= 2
 type Halvings = Int where 0 <= it <= 6
 data Term { output: Index, input: Index, factor: Factor, halvings: Halvings }
 
-data Trial {
+// A random linear function, and how to estimate it.
+data LinearSystem {
   terms: List<Term>,
   // A term that the pattern may lack.
   missed: Term?,
@@ -210,14 +211,14 @@ data Trial {
   halvings: Halvings?,
 }
 
-fn Trial.cutoff(self) -> Cutoff { @halvings.map(count => 1.0.ldexp(-count)) else 0.0 }
+fn LinearSystem.cutoff(self) -> Cutoff { @halvings.map(count => 1.0.ldexp(-count)) else 0.0 }
 
-fn Trial.plan(self) -> Plan {
+fn LinearSystem.plan(self) -> Plan {
   pattern = samples.square_of(@terms.map(term => (term.output, term.input)))
   plan_for(@kind, pattern, @scheme, directions: if @is_checked { 2 } else { 0 })
 }
 
-fn Trial.call(self, x: [F64], edit visited: List<List<F64>>) -> List<F64> {
+fn LinearSystem.call(self, x: [F64], edit visited: List<List<F64>>) -> List<F64> {
   visited.push(x)
   var outputs = List.filled(8, 0.0), terms = copy @terms
   if @missed is some(term) { terms.push(term) }
@@ -232,28 +233,30 @@ fn Trial.call(self, x: [F64], edit visited: List<List<F64>>) -> List<F64> {
 
 const point: List<F64> = [3.0, -1.0, 4.0, 0.0, -5.0, 9.0, 2.0, -6.0]
 
-test "an estimate is as it would be with no cutoff, but for its slight slopes" (trial: Trial) {
-  (plan, cutoff) = (trial.plan(), trial.cutoff())
+test "an estimate is as it would be with no cutoff, but for its slight slopes" (
+  system: LinearSystem,
+) {
+  (plan, cutoff) = (system.plan(), system.cutoff())
   steps = point.map(value => exact_step.copysign(value))
   var plain_points = List<List<F64>>(), points = List<List<F64>>()
-  plain = plan.estimate(point, x => trial.call(x, edit plain_points), Options { steps })
-  found = plan.estimate(point, x => trial.call(x, edit points), Options { steps, cutoff })
+  plain = plan.estimate(point, x => system.call(x, edit plain_points), Options { steps })
+  found = plan.estimate(point, x => system.call(x, edit points), Options { steps, cutoff })
 
   expect points == plain_points and found.outputs == plain.outputs and found.check == plain.check
-  expect_cleaned(found.unchecked_matrix, plain.unchecked_matrix, trial.kind, cutoff)
+  expect_cleaned(found.unchecked_matrix, plain.unchecked_matrix, system.kind, cutoff)
 }
 
 test "a careful estimate is as with no cutoff, but for its slight slopes and their errors" (
-  trial: Trial,
+  system: LinearSystem,
 ) {
-  (plan, cutoff) = (trial.plan(), trial.cutoff())
+  (plan, cutoff) = (system.plan(), system.cutoff())
   var plain_points = List<List<F64>>(), points = List<List<F64>>()
-  plain = plan.careful_estimate(point, x => trial.call(x, edit plain_points))
-  found = plan.careful_estimate(point, x => trial.call(x, edit points), Options { cutoff })
+  plain = plan.careful_estimate(point, x => system.call(x, edit plain_points))
+  found = plan.careful_estimate(point, x => system.call(x, edit points), Options { cutoff })
 
   expect points == plain_points and found.outputs == plain.outputs and found.check == plain.check
   expect found.steps == plain.steps
-  expect_cleaned(found.unchecked_matrix, plain.unchecked_matrix, trial.kind, cutoff)
+  expect_cleaned(found.unchecked_matrix, plain.unchecked_matrix, system.kind, cutoff)
   if found.check is :incomplete(_) {
     expect found.errors() fails :incomplete_pattern(_)
     return

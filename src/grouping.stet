@@ -1,6 +1,6 @@
 // Sorts inputs into groups that can be nudged at once.
+import ./input_order
 import ./pattern { Entry, Pattern }
-import ./saturation
 
 const ungrouped = -1
 
@@ -45,9 +45,9 @@ pub fn Grouping.new(pattern: Pattern, kind: Kind) -> Grouping {
     else panic("each group has an input")
   if group_greedily(pattern, kind, columns, own_order, best.count) is some(plain) { best = plain }
 
-  if longest_row < min(best.count, saturation.max_groups) {
-    trial = saturation.trial_groups(pattern, columns)
-    if group_greedily(pattern, kind, columns, trial, best.count - 1) is some(tiled) { best = tiled }
+  if longest_row < min(best.count, input_order.max_groups) {
+    ranks = input_order.suggest_ranks(pattern, columns)
+    if group_greedily(pattern, kind, columns, ranks, best.count - 1) is some(tiled) { best = tiled }
   }
 
   best

@@ -47,7 +47,7 @@ test "a mesh and a scattered pattern take fewer groups than the 7 and 6 of their
   expect Grouping.new(samples.scattered(10_000, 1), :jacobian).count <= 5
 }
 
-test "a pattern may need more groups than the trial ones" {
+test "a pattern may need more groups than a suggested order keeps track of" {
   // Each pair of inputs shares an output, though no output has more than two.
   var rows = List<List<Int>>()
   for a in 0..70 {

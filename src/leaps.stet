@@ -12,12 +12,12 @@ type Leaps {
   scheme: Scheme,
   // The widest gap so far that noise doesn't explain.
   widest_gap: F64 = 0.0,
-  slopes: Bounds,
-  bows: Bounds,
+  slopes: Agreement,
+  bows: Agreement,
 }
 
 fn Leaps.new(trials: [Trial], gaps: [F64], blurs: [F64], scheme: Scheme) -> Leaps {
-  Leaps { trials, gaps, blurs, scheme, slopes: Bounds.new(), bows: Bounds.new() }
+  Leaps { trials, gaps, blurs, scheme, slopes: Agreement.new(), bows: Agreement.new() }
 }
 
 // Compares a trial with the smaller ones. It's called for each in turn, from the second.
@@ -45,7 +45,7 @@ fn Leaps.sharp_bend_gap(self, at: Int) -> F64 {
 // A curve that levels off, such as a / (a + 0.001), loses its slope a little at each step. If it's
 // rounded or noisy, that only shows between steps that aren't neighbors.
 fn Leaps.leveling_gap(edit self, at: Int, leeway: F64) -> F64 {
-  @slopes.add(Reading { value: @trials[at].slope, leeway })
+  @slopes.add(Measurement { value: @trials[at].slope, leeway })
 }
 
 // Near a peak, such as that of exp(-a^2), the slopes on a central step's two sides cancel. So only
@@ -55,7 +55,7 @@ fn Leaps.peak_gap(edit self, at: Int, slope_leeway: F64) -> F64 {
   Trial { step, ahead, behind, .. } = @trials[at]
   smallest = @trials[0]
   rise = ((ahead - smallest.ahead) + (behind - smallest.behind)) / 2.0
-  @bows.add(Reading {
+  @bows.add(Measurement {
     value: rise / step / step,
     leeway: 2.0 * slope_leeway / step,
     to_slope: step,

@@ -4,7 +4,7 @@
 // A small step's is spoiled by its outputs' noise, divided by the step. The best is in between.
 part leaps
 
-import ./bounds { Bounds, Reading }
+import ./agreement { Agreement, Measurement }
 import ./sampling { Magnitude, Scheme }
 import ./trial { Trial, noise_levels, noise_trial_count }
 

@@ -332,7 +332,7 @@ test "the check can't tell for an output that was off by much, though its allowa
 }
 
 // A function whose every other output has one known slope, and one that its pattern lacks.
-data Trial {
+data MissedSlope {
   scheme: Scheme = :forward,
   directions: Size = 2,
   // The missed slope, as a share of the known one.
@@ -345,7 +345,7 @@ data Trial {
 }
 
 // Each output draws its own shares of the steps, so one estimate makes two thousand trials.
-fn Trial.percent_noticed(self) -> F64 {
+fn MissedSlope.percent_noticed(self) -> F64 {
   plan = Plan.for_jacobian(Pattern.banded(4000, 0, 0), @scheme, @directions)
   found = plan.estimate(
     List.filled_by(4000, i => if i % 2 == 0 { @known_size } else { 1.0 }),
@@ -363,31 +363,32 @@ fn Trial.percent_noticed(self) -> F64 {
 
 test "a missed slope is noticed as often as README.md says" {
   scheme = each(Scheme.all)
-  expect Trial { scheme }.percent_noticed() >= 99.9
-  expect Trial { scheme, missed: 1e-2 }.percent_noticed() >= 99.0
-  expect Trial { scheme, missed: 1e-3 }.percent_noticed() >= 90.0
-  expect Trial { scheme, missed: 1e-4 }.percent_noticed() == 0.0
+  expect MissedSlope { scheme }.percent_noticed() >= 99.9
+  expect MissedSlope { scheme, missed: 1e-2 }.percent_noticed() >= 99.0
+  expect MissedSlope { scheme, missed: 1e-3 }.percent_noticed() >= 90.0
+  expect MissedSlope { scheme, missed: 1e-4 }.percent_noticed() == 0.0
 }
 
 test "a missed slope is noticed though it cancels the known one, and the output barely moves" {
-  expect Trial { scheme: each(Scheme.all), missed: -1.0, curvature: 1.0 }.percent_noticed() >= 99.9
+  expect MissedSlope { scheme: each(Scheme.all), missed: -1.0, curvature: 1.0 }.percent_noticed()
+    >= 99.9
 }
 
 test "a missed slope is noticed along an input that's far smaller than the known one" {
-  expect Trial { known_size: 1e4 }.percent_noticed() >= 95.0
-  expect Trial { known_size: 1e2, missed: 1e-2 }.percent_noticed() >= 95.0
-  expect Trial { scheme: :central, known_size: 1e6 }.percent_noticed() >= 95.0
+  expect MissedSlope { known_size: 1e4 }.percent_noticed() >= 95.0
+  expect MissedSlope { known_size: 1e2, missed: 1e-2 }.percent_noticed() >= 95.0
+  expect MissedSlope { scheme: :central, known_size: 1e6 }.percent_noticed() >= 95.0
 }
 
 test "curvature and declared noise hide only a slope that's faint beside them" {
-  expect Trial { curvature: 1e4 }.percent_noticed() >= 90.0
-  expect Trial { scheme: :central, curvature: 1e4, missed: 1e-2 }.percent_noticed() >= 99.0
-  expect Trial { options: Options { noise: 1e-10 } }.percent_noticed() >= 90.0
+  expect MissedSlope { curvature: 1e4 }.percent_noticed() >= 90.0
+  expect MissedSlope { scheme: :central, curvature: 1e4, missed: 1e-2 }.percent_noticed() >= 99.0
+  expect MissedSlope { options: Options { noise: 1e-10 } }.percent_noticed() >= 90.0
 }
 
 test "each further direction notices more missed slopes" {
   for (directions, least) in [(1, 70.0), (2, 90.0), (4, 99.0)] {
-    expect Trial { directions, missed: 1e-3 }.percent_noticed() >= least
+    expect MissedSlope { directions, missed: 1e-3 }.percent_noticed() >= least
   }
 }
 

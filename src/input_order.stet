@@ -7,9 +7,9 @@ import ./pattern { Pattern }
 // A set of groups is kept in the bits of a u64.
 pub const max_groups = 64
 
-// Returns a trial group for each input, or `max_groups` for one that fits in none. The time that
-// it takes grows with the square of each output's number of inputs.
-pub fn trial_groups(pattern: Pattern, columns: [List<Int>]) -> List<Int> {
+// Returns a rank for each input: the group that it would get, or `max_groups` if it fits in none.
+// The time that it takes grows with the square of each output's number of inputs.
+pub fn suggest_ranks(pattern: Pattern, columns: [List<Int>]) -> List<Int> {
   starts = pattern.row_starts()
   var groups = List.filled(columns.size, max_groups), is_done = List.filled(columns.size, false)
   var ruled_out = List.filled(columns.size, u64(0))
