@@ -8,7 +8,7 @@ import ./pattern { Entry, Pattern }
 import ./problem { Problem }
 import ./sampling { Magnitude, Scheme, choose_steps, evaluate, nudged }
 import ./settling { Finding, fewest_trials, settle }
-import ./spot_check { SpotCheck }
+import ./spot_check { SpotCheck, Subject }
 import ./trial { Trial }
 
 // With one direction, a missed entry can hide behind an input that happens to be nudged alike.
@@ -249,13 +249,20 @@ fn Plan.run_check<E>(
 ) -> SpotCheck fails E | Problem {
   if @check_directions == 0 { return :skipped }
 
-  evidence =
-    spot_check.gather(f, x, outputs, steps, slopes, @scheme, @check_directions, options.seed)
-  (tolerance, noise) = (options.tolerance, options.noise)
-  allowances =
-    evidence.allowances(outputs, steps, slopes, @sources, @scheme.order, tolerance, noise)
-  unscaled = evidence.allowances(outputs, steps, slopes, @sources, 0, tolerance, noise)
-  evidence.judge(allowances, evidence.could_tell(x, steps, slopes, unscaled))
+  Options { tolerance, noise, seed, .. } = options
+  subject = Subject {
+    x,
+    outputs,
+    steps,
+    slopes,
+    sources: @sources,
+    scheme: @scheme,
+    tolerance,
+    noise,
+  }
+
+  evidence = spot_check.gather(f, subject, @check_directions, seed)
+  evidence.judge(evidence.allowances(subject, :scaled_up), evidence.could_tell(subject))
 }
 
 // Nudges each group in turn from x, where f returned `outputs`.

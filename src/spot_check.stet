@@ -51,6 +51,27 @@ pub SpotCheck is Shown {
   }
 }
 
+// The estimate that's being checked, and how much it may be let off.
+pub data Subject {
+  x: [F64],
+  // What the function returned at x.
+  outputs: [F64],
+  steps: [F64],
+  slopes: read Matrix,
+  // The entry that each slope was read from.
+  sources: [Entry],
+  scheme: Scheme,
+  tolerance: Magnitude,
+  noise: Magnitude,
+}
+
+// How an allowance takes the bends that the check saw. They understate an output's error if it
+// moved far less in the check than for its groups, as (a - b)^2 does when a and b draw similar
+// shares.
+pub type Bends =
+  | scaled_up  // To the size of each group's change, so that no output is blamed for them.
+  | as_seen
+
 // The worst that was seen of each output, over all directions.
 pub type Evidence {
   // How far its change was from the prediction.
@@ -62,23 +83,20 @@ pub type Evidence {
   changes: List<F64>,
 }
 
-// Calls f along some random directions from x, where it returned `outputs`.
+// Calls f along some random directions from the subject's point.
 pub fn gather<E>(
   f: fn([F64]) -> List<F64> fails E,
-  x: [F64],
-  outputs: [F64],
-  steps: [F64],
-  slopes: Matrix,
-  scheme: Scheme,
+  subject: Subject,
   directions: Size,
   seed: Int,
 ) -> Evidence fails E | Problem {
   claim if succeeds {
-    evaluate.calls.size == directions * scheme.calls_per_direction
+    evaluate.calls.size == directions * subject.scheme.calls_per_direction
   }
 
-  claim evaluate.calls.size <= directions * scheme.calls_per_direction
+  claim evaluate.calls.size <= directions * subject.scheme.calls_per_direction
 
+  Subject { x, outputs, steps, slopes, scheme, .. } = subject
   var rng = random.new(seed)
   var mismatches = List.filled(outputs.size, 0.0), bends = List.filled(outputs.size, 0.0)
   var changes = List.filled(outputs.size, 0.0)
@@ -130,18 +148,9 @@ fn change_and_bend(near: F64, far: F64, back: F64?) -> (F64, F64) {
   (odd, far - golden_ratio * (odd + golden_ratio * even))
 }
 
-// Returns the largest mismatch that each output could have with a complete pattern. `sources` has
-// the entry that each slope was read from, and `order` is for `doubtful_share`.
-pub fn Evidence.allowances(
-  self,
-  outputs: [F64],
-  steps: [F64],
-  slopes: Matrix,
-  sources: [Entry],
-  order: Size,
-  tolerance: Magnitude,
-  noise: Magnitude,
-) -> List<F64> {
+// Returns the largest mismatch that each output could have with a complete pattern.
+pub fn Evidence.allowances(self, subject: Subject, bends: Bends) -> List<F64> {
+  Subject { outputs, steps, slopes, sources, scheme, tolerance, noise, .. } = subject
   noises = outputs.map(value => F64.epsilon() * value.abs() + noise)
   var errors = List.filled_by(
     outputs.size,
@@ -151,7 +160,7 @@ pub fn Evidence.allowances(
   // Only the changes that were read from an output are in doubt, and not what's mirrored to it.
   for at, source in sources {
     reading = (slopes.values[at] * steps[source.input]).abs()
-    errors[source.output] += reading * @doubtful_share(source.output, reading, order)
+    errors[source.output] += reading * @doubtful_share(source.output, reading, scheme, bends)
   }
 
   // The tolerance is measured at the smallest step, since the input that's missed may be that one.
@@ -182,44 +191,47 @@ pub fn Evidence.allowances(
   )
 }
 
-// Returns how much of an output's change for a group may be error that its bends understate. They
-// do if it moved far less in the check, as (a - b)^2 does when a and b draw similar shares. So its
-// bend is scaled up to the size of the reading, by the ratio of the two to the power of `order`.
-fn Evidence.doubtful_share(self, output: Int, reading: F64, order: Size) -> F64 {
+// Returns how much of `reading`, an output's change for a group, may be error that its bends
+// understate.
+fn Evidence.doubtful_share(self, output: Int, reading: F64, scheme: Scheme, bends: Bends) -> F64 {
   change = @changes[output]
 
   // An output that moves in coarse jumps may stand still, and leave no bend at all.
   if change == 0.0 { return 1.0 }
-  min(scaling_margin * (@bends[output] / change) * (reading / change).powi(order), 1.0)
+
+  share = scaling_margin * (@bends[output] / change)
+  match bends {
+    :scaled_up => min(share * (reading / change).powi(scheme.order), 1.0)
+    :as_seen => min(share, 1.0)
+  }
 }
 
 // Says for each output whether the check would have noticed a missed slope as large as its largest,
-// along any input. `allowances` should be of order 0, since scaling up the rounding of an output
-// whose slopes happened to cancel would make it seem blind. What it was really off by counts too.
-pub fn Evidence.could_tell(
-  self,
-  x: [F64],
-  steps: [F64],
-  slopes: Matrix,
-  allowances: [F64],
-) -> List<Bool> {
-  require allowances.size == @changes.size, allowances.size == @mismatches.size
-  claim result.size == allowances.size
+// along any input.
+pub fn Evidence.could_tell(self, subject: Subject) -> List<Bool> {
+  require subject.outputs.size == @changes.size, subject.outputs.size == @mismatches.size
+  claim result.size == subject.outputs.size
 
   // It never vouches for an output whose slopes are all 0, unless it has no entries and stood
   // still.
-  claim every entry in slopes.pattern.entries {
-    if result[entry.output] { has_slope(slopes, entry.output) }
+  claim every entry in subject.slopes.pattern.entries {
+    if result[entry.output] { has_slope(subject.slopes, entry.output) }
   }
 
   claim every output, is_clear in result {
-    if every entry in slopes.pattern.entries { entry.output != output } {
+    if every entry in subject.slopes.pattern.entries { entry.output != output } {
       is_clear == (@changes[output] == 0.0 and @mismatches[output] == 0.0)
     }
   }
 
+  Subject { x, outputs, steps, slopes, .. } = subject
+
+  // Scaling up the rounding of an output whose slopes happened to cancel would make it seem blind.
+  // What it was really off by counts too, below.
+  allowances = @allowances(subject, :as_seen)
+
   // This stays none for an output with no entries.
-  var largest_slopes = List<F64?>.filled(allowances.size, none)
+  var largest_slopes = List<F64?>.filled(outputs.size, none)
   for at, entry in slopes.pattern.entries {
     invariant every output, largest in largest_slopes {
       match largest {
@@ -239,7 +251,7 @@ pub fn Evidence.could_tell(
   reaches = List.filled_by(x.size, input => steps[input].abs() - F64.epsilon() * x[input].abs())
   least_reach = reaches.min() else 0.0
 
-  List.filled_by(allowances.size, output => match largest_slopes[output] {
+  List.filled_by(outputs.size, output => match largest_slopes[output] {
     // Its predicted change is 0, so a move that's only behind the point shows as a mismatch.
     none => @changes[output] == 0.0 and @mismatches[output] == 0.0
     some(largest) => {

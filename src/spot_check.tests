@@ -328,7 +328,20 @@ test "the check can't tell for an output that was off by much, though its allowa
   plan = Plan.for_jacobian(Pattern.banded(2, 0, 0))
   slopes = plan.estimate([0.0, 0.0], x => copy x, Options { steps }).unchecked_matrix
   evidence = Evidence { mismatches: [0.01, 0.1], bends: [0.0; 2], changes: [1.0; 2] }
-  expect evidence.could_tell([0.0, 0.0], steps, slopes, [1e-4, 1e-4]) == [true, false]
+  zeros: List<F64> = [0.0, 0.0]
+  subject = Subject {
+    x: zeros,
+    outputs: zeros,
+    steps,
+    slopes,
+    sources: plan.pattern.entries,
+    scheme: :forward,
+    tolerance: 1e-4,
+    noise: 0.0,
+  }
+
+  expect evidence.allowances(subject, :as_seen).all(allowance => allowance.is_near(1e-4, 1e-12))
+  expect evidence.could_tell(subject) == [true, false]
 }
 
 // A function whose every other output has one known slope, and one that its pattern lacks.
