@@ -74,7 +74,7 @@ proof fn share_is_no_larger(share: Cutoff, size: F64) {
 }
 
 // Returns the size of each output's largest slope, or 0 if it has no entries.
-fn largest_sizes(slopes: Matrix) -> List<F64> {
+pub fn largest_sizes(slopes: Matrix) -> List<F64> {
   claim result.size == slopes.pattern.output_count
   claim every at, entry in slopes.pattern.entries {
     slopes.values[at].abs() <= result[entry.output]

@@ -4,7 +4,7 @@
 // A missed entry's effect is either lost, or credited to another input of its group. Each input is
 // nudged by a different random share of its step here, so the prediction is wrong in both cases.
 import random
-import ./matrix { Matrix, has_slope }
+import ./matrix { Matrix, has_slope, largest_sizes }
 import ./pattern { Entry }
 import ./problem { Problem, describe_incomplete, list_outputs }
 import ./sampling { Magnitude, Scheme, evaluate, exact_step, random_shares }
@@ -230,34 +230,20 @@ pub fn Evidence.could_tell(self, subject: Subject) -> List<Bool> {
   // What it was really off by counts too, below.
   allowances = @allowances(subject, :as_seen)
 
-  // This stays none for an output with no entries.
-  var largest_slopes = List<F64?>.filled(outputs.size, none)
-  for at, entry in slopes.pattern.entries {
-    invariant every output, largest in largest_slopes {
-      match largest {
-        none => true
-        some(slope) => (any other in slopes.pattern.entries { other.output == output })
-          and (slope == 0.0 or has_slope(slopes, output))
-      }
-    }
-
-    invariant every done in slopes.pattern.entries[..at] { largest_slopes[done.output] is not none }
-
-    so_far = largest_slopes[entry.output] else 0.0
-    largest_slopes[entry.output] = max(so_far, slopes.values[at].abs())
-  }
+  largest = largest_sizes(slopes)
+  var has_entries = List.filled(outputs.size, false)
+  for entry in slopes.pattern.entries { has_entries[entry.output] = true }
 
   // A share of a step is rounded to a float near its input, which can take all of a tiny one.
   reaches = List.filled_by(x.size, input => steps[input].abs() - F64.epsilon() * x[input].abs())
   least_reach = reaches.min() else 0.0
 
-  List.filled_by(outputs.size, output => match largest_slopes[output] {
+  List.filled_by(outputs.size, output => if has_entries[output] {
+    blur = max(allowances[output], @mismatches[output]) + smallest_float
+    largest[output] > 0.0 and largest[output] * least_reach > detection_margin * blur
+  } else {
     // Its predicted change is 0, so a move that's only behind the point shows as a mismatch.
-    none => @changes[output] == 0.0 and @mismatches[output] == 0.0
-    some(largest) => {
-      blur = max(allowances[output], @mismatches[output]) + smallest_float
-      largest > 0.0 and largest * least_reach > detection_margin * blur
-    }
+    @changes[output] == 0.0 and @mismatches[output] == 0.0
   })
 }
 
