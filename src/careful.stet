@@ -23,7 +23,7 @@ pub fn CarefulEstimate.matrix(self) -> read Matrix fails Problem {
   claim if @check is :incomplete(named) { fails :incomplete_pattern(named) }
   claim if succeeds { identical(result, @unchecked_matrix) }
 
-  if @check is :incomplete(outputs) { fail :incomplete_pattern(outputs) }
+  refuse_if_incomplete(@check)
   @unchecked_matrix
 }
 
@@ -33,7 +33,7 @@ pub fn CarefulEstimate.errors(self) -> read Matrix fails Problem {
   claim if @check is :incomplete(named) { fails :incomplete_pattern(named) }
   claim if succeeds { identical(result, @unchecked_errors) }
 
-  if @check is :incomplete(outputs) { fail :incomplete_pattern(outputs) }
+  refuse_if_incomplete(@check)
   @unchecked_errors
 }
 

@@ -8,7 +8,7 @@ import ./pattern { Entry, Pattern }
 import ./problem { Problem }
 import ./sampling { Magnitude, Scheme, choose_steps, evaluate, nudged }
 import ./settling { Finding, fewest_trials, settle }
-import ./spot_check { SpotCheck, Subject }
+import ./spot_check { SpotCheck, Subject, refuse_if_incomplete }
 import ./trial { Trial }
 
 // With one direction, a missed entry can hide behind an input that happens to be nudged alike.
@@ -66,7 +66,7 @@ pub fn Estimate.matrix(self) -> read Matrix fails Problem {
   claim if @check is :incomplete(named) { fails :incomplete_pattern(named) }
   claim if succeeds { identical(result, @unchecked_matrix) }
 
-  if @check is :incomplete(outputs) { fail :incomplete_pattern(outputs) }
+  refuse_if_incomplete(@check)
   @unchecked_matrix
 }
 

@@ -51,6 +51,12 @@ pub SpotCheck is Shown {
   }
 }
 
+// An estimate's slopes and errors are withheld by just this rule. A check that's inconclusive or
+// skipped hasn't failed.
+pub fn refuse_if_incomplete(check: SpotCheck) fails Problem {
+  if check is :incomplete(outputs) { fail :incomplete_pattern(outputs) }
+}
+
 // The estimate that's being checked, and how much it may be let off.
 pub data Subject {
   x: [F64],
