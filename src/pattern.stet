@@ -161,18 +161,18 @@ pub fn Pattern.columns(self) -> List<List<Int>> {
 }
 
 // Returns the pattern with more entries, which are in any order and may be there already.
-internal fn Pattern.with_entries(self, more: [Entry]) -> Pattern fails Problem {
+internal fn Pattern.with_entries(take self, more: [Entry]) -> Pattern fails Problem {
   claim fails == any entry in more {
-    not (0 <= entry.output < @output_count and 0 <= entry.input < @input_count)
+    not (0 <= entry.output < old @output_count and 0 <= entry.input < old @input_count)
   }
 
   claim if succeeds {
-    result.output_count == @output_count and result.input_count == @input_count
+    result.output_count == old @output_count and result.input_count == old @input_count
   }
 
   claim if succeeds {
     every entry: Entry {
-      result.entries.has(entry) == (@entries.has(entry) or more.has(entry))
+      result.entries.has(entry) == ((old @entries).has(entry) or more.has(entry))
     }
   }
 

@@ -93,7 +93,8 @@ fn Scout.find_entries<E>(edit self, f: fn([F64]) -> List<F64> fails E, site: Sit
     f(point)
   }, site, @probe.blank_pattern(), lacking)
 
-  @known = @known.with_entries(responses)
+  // This copy costs little beside the search.
+  @known = (copy @known).with_entries(responses)
   @last_lacking = lacking
 }
 

@@ -238,7 +238,15 @@ pub fn Evidence.could_tell(self, subject: Subject) -> List<Bool> {
 
   largest = largest_sizes(slopes)
   var has_entries = List.filled(outputs.size, false)
-  for entry in slopes.pattern.entries { has_entries[entry.output] = true }
+  for entry in slopes.pattern.entries {
+    invariant every output, has_any in has_entries {
+      if has_any {
+        any other in slopes.pattern.entries { other.output == output }
+      }
+    }
+
+    has_entries[entry.output] = true
+  }
 
   // A share of a step is rounded to a float near its input, which can take all of a tiny one.
   reaches = List.filled_by(x.size, input => steps[input].abs() - F64.epsilon() * x[input].abs())
