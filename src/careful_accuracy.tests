@@ -69,6 +69,18 @@ test "outputs in single precision, or with declared noise, get honest and small 
   expect honest >= 1980
 }
 
+test "declaring the rounding of an inner term as noise makes the errors honest" {
+  point = List.filled_by(1000, i => 2.0 * F64(i) / 999.0)
+  found = Plan.for_jacobian(Pattern.banded(1000, 0, 0), each(Scheme.all))
+    .careful_estimate(point, x => x.map(a => (a.exp() * 1e3).round() / 1e3 + a), Options {
+      noise: 5e-4,
+    })
+
+  for at, a in point {
+    expect found.matrix().values[at].is_near(a.exp() + 1.0, found.errors().values[at])
+  }
+}
+
 test "logarithms from 1e-12 to 1e12 are good to 1e-4, though trials may go below 0" {
   point = List.filled_by(1000, i => 10.0.pow(-12.0 + 24.0 * F64(i) / 999.0))
   plan = Plan.for_jacobian(Pattern.banded(1000, 0, 0), each(Scheme.all))

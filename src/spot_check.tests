@@ -1,3 +1,4 @@
+import ./discovery { complete_pattern }
 import ./grouping { Kind }
 import ./helpers { counted, one_output, plan_for, right_verdict }
 import ./pattern { Pattern }
@@ -137,6 +138,20 @@ test "inner rounding raises a known false alarm, and the unchecked matrix still 
   for input in 0..2 {
     expect found.unchecked_matrix.get(0, input).is_near(0.0, 1e-12)
   }
+}
+
+fn morse_bonds(x: [F64]) -> List<F64> {
+  List.filled_by(x.size - 1, i => (1.0 - (x[i] - x[i + 1]).exp()).powi(2))
+}
+
+test "Morse bonds at rest raise known false alarms, to which mending adds nothing" {
+  pattern = Pattern.of_rows(10_001, List.filled_by(10_000, i => [i, i + 1]))
+  zeros = List.filled(10_001, 0.0)
+  found = Plan.for_jacobian(pattern, :central).estimate(zeros, morse_bonds)
+  :incomplete(named) = found.check else panic("README.md says that some outputs are named")
+  expect 30 <= named.size <= 40
+  expect complete_pattern(pattern, named, zeros, morse_bonds) == pattern
+  expect found.unchecked_matrix.values.all(slope => slope.is_near(0.0, 1e-10))
 }
 
 type Power = Int where 2 <= it <= 6
