@@ -23,6 +23,7 @@ None.
 - A bad point or step is refused before the function is called, by a careful estimate just as by an ordinary one. A step is bad if it's too small to move its input both up and down, or if two of them would overflow it. Probing takes a random share of each step, as little as a quarter, from the point and from one close by, and refuses the step if such a share is bad.
 - An output that isn't finite at any point that's tried ends the estimate or the probing, even if the pattern gives it no entries. The exception is a careful estimate's trial step, which is only ruled out for that output. An entry that's left with fewer than three steps fails the estimate, as `:slope_not_finite` if it was just its slope that overflowed.
 - Probing refuses a function whose outputs at one point differ by more than twice the declared noise, since they'd seem to depend on everything.
+- Above 16 inputs, probing searches by blocks twice, and four more times if the second search finds anything new. It then nudges random quarters of the inputs, which takes 257 calls if that finds nothing.
 - `Matrix.get` outside the matrix's shape, a product with a vector of the wrong size, a negative size, tolerance or noise, and a cutoff that isn't from 0 to 1 are the caller's mistakes, and panic.
 - A Hessian's matrix has both triangles.
 - An input that no output depends on is still nudged, with the first group.
@@ -32,6 +33,9 @@ None.
 - An output that stands still during the spot check appears incomplete if slopes that were mirrored to it say that it should move. Slopes that were read from that output itself are put down to coarse rounding, so in a Jacobian it's at worst inconclusive. One that bends, and moves far less in the check than for its groups, is treated in the same way.
 - An output appears incomplete if the spot check's own arithmetic gives a NaN, as it can in a Hessian whose steps are over 1e308 times apart.
 - The message for an incomplete pattern or an inconclusive check lists its first ten outputs. The failure or the verdict itself holds them all.
+- A careful estimate tries 50 steps for each group, or 25 each way with `:central`. They shrink in equal ratios, from nearly a fifth of each input (or of 1, if it's smaller) to 1e-13 of the same, or of the input itself if that's under 0.001.
+- Each entry takes the step with the least error. That's three times the curvature that its neighbors show, or that sets it apart from any smaller step, plus four times the output's noise over the step. The noise is what I declared plus the output's rounding, or what its trials show, whichever is more.
+- An input keeps its default or given step if that suits all its entries, to about 6 digits (8 with `:central`) or else as well as any step does. Otherwise it gets the nearest that does, and if its outputs want different steps, the smaller. Slopes of 0 have no say.
 - The steps that a careful estimate returns stay below the largest that it tried, and the largest at which an entry was finite, since the spot check goes beyond them. So a given step comes back smaller, unless it's only a float or two wide.
 - An error that would overflow is the largest float, and one for a slope that isn't 0 is never under 1e-12 of it. If a given step is so tiny that there aren't three different floats to try, the slope's error is at least as large as itself.
 - The cutoff times the largest slope is rounded as any product of floats is. So 1 beside 10 ties with a cutoff of 0.1, but 7 beside 100 is slight with one of 0.07, whose float is a little larger.
