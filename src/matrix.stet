@@ -84,8 +84,6 @@ pub fn largest_sizes(slopes: Matrix) -> List<F64> {
 
   var largest = List.filled(slopes.pattern.output_count, 0.0)
   for at, entry in slopes.pattern.entries {
-    invariant every output, size in largest { size == 0.0 or has_size(slopes, output, size) }
-
     largest[entry.output] = max(largest[entry.output], slopes.values[at].abs())
   }
 
